@@ -1,0 +1,100 @@
+// Short ways to write kerning in a test.
+import ./groups { Groups, Side }
+import ./kerning { Pair, Rule, Weight }
+
+fn side(name: Str) -> Side {
+  if name.strip_prefix("@") is some(group) { :group(group) } else { :letter(name) }
+}
+
+// Reads "T o".
+pub fn pair_of(text: Str) -> Pair {
+  [first, second] = text.words().list() else panic("a pair has two letters")
+  Pair { first, second }
+}
+
+// Reads "T @o".
+pub fn rule_of(text: Str) -> Rule {
+  names = pair_of(text)
+  Rule { first: side(names.first), second: side(names.second) }
+}
+
+// Reads rules such as "@T @o -80, T e 0". First in a pair, @T is T and Tcaron. Second, @o is o, e
+// and c, and @v is v alone.
+pub fn weight_of(rules: Str, name: Str = "Regular") -> Weight {
+  var weight = Weight { name }
+  for letter in ["T", "Tcaron"] { weight.first_groups.add("T", letter) }
+  for letter in ["o", "e", "c"] { weight.second_groups.add("o", letter) }
+  weight.second_groups.add("v", "v")
+  for entry in rules.split(',') {
+    (names, some(amount)) = entry.cut_last(' ') else continue
+    weight.rules[rule_of(names)] = amount.to_float() else panic("a rule ends with its amount")
+  }
+
+  weight
+}
+
+// A weight to generate. It has few names and amounts, so that rules often meet, and its groups have
+// the names of letters, as in real fonts.
+pub data SmallWeight {
+  first_groups: [SmallGroup?; 3],
+  second_groups: [SmallGroup?; 3],
+  rules: List<(SmallSide, SmallSide, SmallAmount)>,
+}
+
+pub type SmallGroup = a | b
+pub type SmallSide = Int where 0 <= it < 5
+pub type SmallAmount = Int where -1 <= it <= 1
+
+pub const small_letters = ["a", "b", "c"]
+const small_sides = ["a", "b", "c", "@a", "@b"]
+
+pub fn small_pairs() -> List<Pair> {
+  small_letters.flat_map(first => small_letters.map(second => Pair { first, second }))
+}
+
+fn small_groups(choices: [SmallGroup?; 3]) -> Groups {
+  var built = Groups.new()
+  for at, choice in choices {
+    if choice is some(group) { built.add(group.name, small_letters[at]) }
+  }
+
+  built
+}
+
+pub fn SmallWeight.build(self) -> Weight {
+  var weight = Weight {
+    name: "Small",
+    first_groups: small_groups(@first_groups),
+    second_groups: small_groups(@second_groups),
+  }
+
+  for (first, second, amount) in @rules {
+    weight.rules[rule_of("{small_sides[first]} {small_sides[second]}")] = F64(amount)
+  }
+
+  weight
+}
+
+// The model of SPEC.md's precedence: score every rule, and keep the best.
+pub fn plain_winner(weight: Weight, pair: Pair) -> Rule? {
+  var best: Rule? = none, best_score = -1
+  for rule, _ in weight.rules {
+    first = score(weight.first_groups, rule.first, pair.first, 11) else continue
+    second = score(weight.second_groups, rule.second, pair.second, 10) else continue
+    if first + second > best_score { (best, best_score) = (rule, first + second) }
+  }
+
+  best
+}
+
+fn score(within: Groups, named: Side, letter: Str, points: Int) -> Int? {
+  match named {
+    :letter(name) if name == letter => points
+    :group(name) if within.group_of.get(letter) == name => 0
+    else => none
+  }
+}
+
+pub fn plain_spacing(weight: Weight, pair: Pair) -> F64 {
+  if plain_winner(weight, pair) is some(rule) { weight.rules[rule] } else { 0.0 }
+}
