@@ -1,0 +1,53 @@
+import ./fixtures { SmallWeight, plain_spacing, rule_of, small_pairs, weight_of }
+
+fn reasons(rules: Str) -> List<(Text, Reason)> {
+  find(weight_of(rules)).map(found => ("{found.rule}", found.reason))
+}
+
+test "an exception that repeats its group rule is redundant" {
+  expect reasons("@T @o -80, T e -80, T c -79.5") == [("T e", :repeats([rule_of("@T @o")]))]
+}
+
+test "a zero is redundant only if it cancels nothing" {
+  expect reasons("@T @o -80, T e 0").is_empty()
+  expect reasons(each("T e 0", "T e -0.0")) == [("T e", :zero_overrides_nothing)]
+}
+
+test "an exception that matches the group rule may be undoing another exception" {
+  expect reasons("@T @o -80, T @o -60, T e -80").is_empty()
+}
+
+test "an exception for a group is needed if just one of its pairs needs it" {
+  expect reasons("@T @o -80, T @o -80, @T e -10").is_empty()
+}
+
+test "an exception that never wins is redundant, whatever its amount" {
+  expect reasons("T @v -30, T v -50") == [("T @v", :always_overridden)]
+  expect reasons("T @deleted -30") == [("T @deleted", :covers_no_pair)]
+}
+
+test "a rule for two groups isn't an exception" { expect reasons("@T @o 0").is_empty() }
+
+test "of two exceptions that stand in for each other, one is marked to keep" {
+  found = find(weight_of("@T @v -80, T @v -50, T v -50"))
+  expect found.map(one => one.is_needed_without_others) == [false, true]
+}
+
+fn is_same_without(weight: Weight, removed: [Rule]) -> Bool {
+  var after = copy weight
+  after.rules.retain((rule, _) => not removed.has(rule))
+  small_pairs().all(pair => plain_spacing(after, pair) == plain_spacing(weight, pair))
+}
+
+test "the list agrees with really removing the rules" (small: SmallWeight) {
+  weight = small.build()
+  found = find(weight)
+  for rule, _ in weight.rules {
+    is_for_groups = rule.first is :group(_) and rule.second is :group(_)
+    expect found.any(one => one.rule == rule)
+      == (not is_for_groups and is_same_without(weight, [rule]))
+  }
+
+  unmarked = found.filter(one => not one.is_needed_without_others)
+  expect is_same_without(weight, unmarked.map(one => one.rule))
+}
