@@ -61,6 +61,17 @@ pub fn Groups.letters(self, side: Side) -> List<Text> {
   }
 }
 
+// Returns the sides by which a rule could name this letter.
+pub fn Groups.sides_for(self, letter: Text) -> List<Side> {
+  claim every side: Side { result.has(side) == @includes(side, letter) }
+
+  if @group_of.get(letter) is some(group) {
+    [:letter(letter), :group(group)]
+  } else {
+    [:letter(letter)]
+  }
+}
+
 test "a letter can be listed twice in a group, but can't be in two groups" {
   var groups = Groups.new()
   for letter in ["o", "e", "o"] { groups.add("round", letter) }
