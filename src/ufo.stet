@@ -1,0 +1,152 @@
+// Loads a family from UFO 3 folders, each of which is one weight.
+import io
+import scan
+import ./family { Family }
+import ./groups { Groups, Side }
+import ./kerning { Rule, Weight }
+import ./plist
+import ./xml_tree { Element }
+
+// A kerning group's name begins with one of these, which says what side of a pair it's for.
+const first_prefix = "public.kern1."
+const second_prefix = "public.kern2."
+
+// What OpenType calls a regular weight. A font that doesn't give its own is sorted as one.
+const regular_weight_class = 400.0
+
+pub data Unusable { message: Text }
+
+type Font { folder: Path, style_name: Text? = none, weight_class: F64 = regular_weight_class }
+
+// Each of `sources` is a UFO, or a folder of them.
+pub fn load(sources: [Path]) -> Family {
+  var fonts = List<Font>()
+  for source in sources { fonts.append(find_fonts(source)) }
+
+  var weights = List<Weight>(), drawn = List<Text>()
+  for font in fonts {
+    var weight = Weight { name: font.title(fonts) }
+    read_plist("{font.folder}/groups.plist", top => add_groups(edit weight, top))
+    read_plist("{font.folder}/kerning.plist", top => add_rules(edit weight, top))
+    read_plist("{font.folder}/glyphs/contents.plist", top => {
+      for entry in plist.dict(top) { drawn.push(entry.key) }
+    })
+
+    weights.push(weight)
+  }
+
+  Family.new(weights, drawn)
+}
+
+fn is_ufo_name(name: Str) -> Bool {
+  name.lower_ascii().ends_with(".ufo") and not name.starts_with(".")
+}
+
+fn find_fonts(source: Path) -> List<Font> {
+  names = io.list_names(source)
+  if names.has("metainfo.plist") { return [read_font(source)] }
+
+  var fonts = List<Font>()
+  for name in names {
+    if is_ufo_name(name) { fonts.push(read_font("{source}/{name}")) }
+  }
+
+  if fonts.is_empty() {
+    fail Unusable { message: "{source.display()}: has no metainfo.plist, and no .ufo folders" }
+  }
+
+  fonts.sort_by(font => font.weight_class)
+  fonts
+}
+
+fn read_font(folder: Path) -> Font {
+  // Earlier versions mark their groups differently, and those would be taken for letters.
+  read_xml("{folder}/metainfo.plist", root => {
+    version = plist.lookup(plist.top(root), "formatVersion")
+      else fail root.invalid("expected a formatVersion")
+    if plist.number(version) != 3.0 {
+      fail version.invalid("only UFO 3 can be read, so save the font as that")
+    }
+  })
+
+  var font = Font { folder }
+  read_plist("{folder}/fontinfo.plist", info => {
+    if plist.lookup(info, "styleName") is some(name) { font.style_name = plist.string(name) }
+    if plist.lookup(info, "openTypeOS2WeightClass") is some(class) {
+      font.weight_class = plist.number(class)
+    }
+  })
+
+  font
+}
+
+fn Font.folder_name(self) -> Text {
+  name = @folder.name() else return @folder.display()
+  name.bytes.utf8_lossy().trim_suffix(".ufo")
+}
+
+// Returns the shortest name that tells this font from the others.
+fn Font.title(self, fonts: [Font]) -> Text {
+  if @style_name is some(name)
+      and not name.is_blank()
+      and fonts.count(font => font.style_name == name) == 1 {
+    return name
+  }
+
+  if fonts.count(font => font.folder_name() == @folder_name()) == 1 {
+    @folder_name()
+  } else {
+    @folder.display()
+  }
+}
+
+fn read_xml(path: Path, handle: fn(Element) fails xml_tree.Invalid) {
+  source = io.read_text(path)
+  handle(xml_tree.parse(source)) catch problem {
+    line = scan.position(source, problem.offset).line
+    fail Unusable { message: "{path.display()}:{line}: {problem.message}" }
+  }
+}
+
+// A UFO leaves out a file that would be empty, so a missing one isn't a failure.
+fn read_plist(path: Path, handle: fn(Element) fails xml_tree.Invalid) {
+  read_xml(path, root => handle(plist.top(root))) catch io.Error { reason: :missing, .. } {}
+}
+
+// Groups with other names have nothing to do with kerning.
+fn add_groups(edit weight: Weight, top: Element) {
+  for entry in plist.dict(top) {
+    if entry.key.strip_prefix(first_prefix) is some(group) {
+      add_members(edit weight.first_groups, group, entry.value)
+    } else if entry.key.strip_prefix(second_prefix) is some(group) {
+      add_members(edit weight.second_groups, group, entry.value)
+    }
+  }
+}
+
+fn add_members(edit side_groups: Groups, group: Str, members: Element) {
+  for member in plist.array(members) {
+    letter = plist.string(member)
+    side_groups.add(group, letter) catch other {
+      fail member.invalid("{letter} is in both @{other.group} and @{group} for the same side")
+    }
+  }
+}
+
+fn add_rules(edit weight: Weight, top: Element) {
+  for row in plist.dict(top) {
+    first = read_side(row, first_prefix, second_prefix)
+    for cell in plist.dict(row.value) {
+      second = read_side(cell, second_prefix, first_prefix)
+      weight.rules[Rule { first, second }] = plist.number(cell.value)
+    }
+  }
+}
+
+fn read_side(entry: plist.Entry, prefix: Str, wrong_prefix: Str) -> Side {
+  if entry.key.starts_with(wrong_prefix) {
+    fail entry.value.invalid("{entry.key} is a group for the other side of a pair")
+  }
+
+  if entry.key.strip_prefix(prefix) is some(group) { :group(group) } else { :letter(entry.key) }
+}
