@@ -1,0 +1,42 @@
+// Filters pairs by their letters' names. One term matches either letter, and two terms match the
+// first letter and the second.
+import ./family { Family, PairId }
+
+// A term matches the names that begin with it, or after a *, those that contain it. Case matters,
+// since A and a are different letters.
+fn matches(term: Str, letter: Str) -> Bool {
+  if term.strip_prefix("*") is some(part) {
+    letter.contains(part)
+  } else {
+    letter.starts_with(term)
+  }
+}
+
+fn matching_letters(within: Family, term: Str) -> List<Bool> {
+  within.letters.map(letter => matches(term, letter))
+}
+
+pub fn has_too_many_terms(query: Str) -> Bool { query.words().count() > 2 }
+
+// With one term, the pairs whose first letter matches come first.
+pub fn pairs(within: Family, among: [PairId], query: Str) -> List<PairId> {
+  match query.words().map(term => matching_letters(within, term)) {
+    [] => among
+    [either] => among.filter(id => either[id.first])
+      + among.filter(id => either[id.second] and not either[id.first])
+    [firsts, seconds] => among.filter(id => firsts[id.first] and seconds[id.second])
+    else => []
+  }
+}
+
+// Returns the kerned pairs that match. Two full names find their pair even if it isn't kerned.
+pub fn look_up(within: Family, query: Str) -> List<PairId> {
+  var found = pairs(within, within.kerned, query)
+  if named_pair(within, query) is some(id) and not found.has(id) { found.insert(0, id) }
+  found
+}
+
+fn named_pair(within: Family, query: Str) -> PairId? {
+  [first, second] = query.words().list() else return none
+  PairId { first: try within.position(first), second: try within.position(second) }
+}

@@ -1,0 +1,27 @@
+import ./fixtures { weight_of }
+
+fn found(query: Str) -> Text {
+  sample = Family.new([weight_of("@T v -30, L T -90, T T 10, t v -5")])
+  look_up(sample, query).map(id => "{sample.pair(id)}").join(", ")
+}
+
+test "no filter lists every kerned pair" {
+  expect found(each("", " ", "*", "* *")) == "L T, T T, T v, Tcaron v, t v"
+}
+
+test "one term matches the start of either name, in its own case" {
+  expect found("T") == "T T, T v, Tcaron v, L T"
+  expect found("caron") == ""
+  expect found("*caron") == "Tcaron v"
+}
+
+test "two terms match the two letters in order" {
+  expect found("T v") == "T v, Tcaron v"
+  expect found("* T") == "L T, T T"
+  expect found("T v v") == ""
+}
+
+test "any two of the family's letters can be looked up" {
+  expect found("o e") == "o e"
+  expect found("o z") == ""
+}
