@@ -1,0 +1,78 @@
+// A table of pairs with their spacing in each weight, and the way that an amount is shown.
+import unicode
+import extra/term_ui as ui
+import extra/tui { Style }
+import ./app { App }
+import ./family { PairId }
+import ./kerning { Amount, Pair, Weight }
+
+pub const muted = Style { dim: true }
+pub const warning = Style { color: :magenta, bold: true }
+
+const max_name_width = 28
+const min_rule_width = 12
+const min_weight_width = 7
+const max_weight_width = 12
+const column_gap = 2
+
+pub fn amount_text(amount: Amount) -> Text {
+  if amount == 0.0 { "0" } else if amount > 0.0 { "+{amount}" } else { "{amount}" }
+}
+
+pub fn amount_style(amount: Amount) -> Style {
+  Style { color: if amount < 0.0 { :cyan } else if amount > 0.0 { :yellow } else { :usual } }
+}
+
+// Returns the selected row. If the weights don't all fit, it shows those around the chosen one.
+pub fn show(name: Str, state: App, pairs: [PairId], selected: Size, screen_width: Size) -> Size {
+  weights = state.family.weights
+  name_width = min(screen_width / 6, max_name_width)
+  longest_title = weights.map(weight => unicode.display_width(weight.name)).max() else 0
+  weight_width = (longest_title + 1).clamp(min_weight_width, max_weight_width)
+  room = screen_width - 2 * (name_width + column_gap) - min_rule_width
+  count = (room / (weight_width + column_gap)).clamp(1, weights.size)
+  start = (state.weight_index - count / 2).clamp(0, weights.size - count)
+  shown = weights[start..start + count]
+
+  // The space lines a title up with the digits below it, which are followed by a mark.
+  titles = shown.map(weight => "{weight.name} ")
+  rule_title = "{state.weight().name} rule"
+  var columns =
+    ["First", "Second"].map(title => ui.TableColumn { title, width: :fixed(name_width) })
+  for title in titles {
+    columns.push(ui.TableColumn { title, width: :fixed(weight_width), align: :right })
+  }
+
+  columns.push(ui.TableColumn { title: rule_title })
+
+  ui.table_list(
+    name,
+    columns,
+    pairs.size,
+    selected,
+    takes_focus: not state.is_typing,
+    (row, column) => {
+      pair = state.family.pair(pairs[row])
+      if column < 2 {
+        ui.label(if column == 0 { pair.first } else { pair.second })
+      } else if shown.get(column - 2) is some(weight) {
+        spacing_cell(weight, pair, weight_width)
+      } else if state.weight().winner(pair) is some(rule) {
+        ui.label("{rule}")
+      } else {
+        ui.label("no rule", style: muted)
+      }
+    },
+  )
+}
+
+fn spacing_cell(weight: Weight, pair: Pair, width: Int) {
+  rule = weight.winner(pair) else return ui.label("· ", style: muted, align: :right)
+  amount = weight.spacing(pair)
+  mark = if rule.is_exception() { "*" } else { " " }
+  ui.label(
+    unicode.truncate(amount_text(amount), width - 1) + mark,
+    style: amount_style(amount),
+    align: :right,
+  )
+}
