@@ -51,6 +51,14 @@ pub fn Family.pair(self, id: PairId) -> Pair {
   Pair { first: @letters[id.first], second: @letters[id.second] }
 }
 
+pub fn Family.id_of(self, pair: Pair) -> PairId {
+  PairId { first: @known_position(pair.first), second: @known_position(pair.second) }
+}
+
+fn Family.known_position(self, letter: Str) -> u32 {
+  @position(letter) else panic("the letter is one of the family's")
+}
+
 // A rule, with the letters of its second side spelled out.
 type Reach { seconds: Frozen<List<u32>>, amount: Amount }
 
@@ -61,7 +69,7 @@ fn Family.reaches(self) -> List<Map<Side, List<Reach>>> {
     for rule, amount in weight.rules {
       seconds = spelled.get_or_insert_by(rule.second, () => {
         names = weight.second_groups.letters(rule.second)
-        Frozen.of(names.map(name => @position(name) else panic("every named letter is listed")))
+        Frozen.of(names.map(name => @known_position(name)))
       })
 
       by_first.get_or_insert(rule.first, []).push(Reach { seconds, amount })

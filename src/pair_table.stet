@@ -10,10 +10,10 @@ pub const muted = Style { dim: true }
 pub const warning = Style { color: :magenta, bold: true }
 
 const max_name_width = 28
-const min_rule_width = 12
+const min_rule_width = 18
 const min_weight_width = 7
 const max_weight_width = 12
-const column_gap = 2
+const column_gap = 1
 
 pub fn amount_text(amount: Amount) -> Text {
   if amount == 0.0 { "0" } else if amount > 0.0 { "+{amount}" } else { "{amount}" }
@@ -57,13 +57,16 @@ pub fn show(name: Str, state: App, pairs: [PairId], selected: Size, screen_width
         ui.label(if column == 0 { pair.first } else { pair.second })
       } else if shown.get(column - 2) is some(weight) {
         spacing_cell(weight, pair, weight_width)
-      } else if state.weight().winner(pair) is some(rule) {
-        ui.label("{rule}")
       } else {
-        ui.label("no rule", style: muted)
+        winner_label(state.weight(), pair)
       }
     },
   )
+}
+
+pub fn winner_label(weight: Weight, pair: Pair) {
+  rule = weight.winner(pair) else return ui.label("no rule", style: muted)
+  ui.label("{rule}")
 }
 
 fn spacing_cell(weight: Weight, pair: Pair, width: Int) {

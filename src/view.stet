@@ -3,18 +3,24 @@ import extra/term_ui as ui
 import extra/tui { Style }
 import ./app { App }
 import ./filter
+import ./pair_page
 import ./pair_table { muted }
 
 const filter_hint = "a letter's name, or two names, as in T o"
 
 // This runs again after every key, so it changes the state only in answer to one.
 pub fn show(edit state: App) {
-  ui.with_size((width, _) => lists(edit state, width))
+  ui.with_size((width, height) => {
+    pair = state.opened.last()?.pair else return lists(edit state, width)
+    ui.component("page {state.opened.size}", () => pair_page.show(edit state, pair, width, height))
+    if ui.is_pressed(:escape, help: "back") { state.go_back() }
+  })
+
   if state.is_typing { return ui.label("enter done  escape clear", style: muted) }
 
   if ui.is_pressed(:left) { state.step_weight(-1) }
   if ui.is_pressed(:right) { state.step_weight(1) }
-  if ui.is_pressed(:char('/'), help: "filter") { state.is_typing = true }
+  if ui.is_pressed(:char('/'), help: "filter") { state.start_filter() }
   if ui.is_pressed(:char('q'), help: "quit") { ui.quit() }
   ui.key_help()
 }
@@ -33,6 +39,7 @@ fn lists(edit state: App, width: Size) {
   ui.separator()
   if state.pairs.is_empty() { return ui.text(why_empty(state), style: muted) }
   state.selected = pair_table.show("pairs", state, state.pairs.value, state.selected, width)
+  if ui.is_pressed(:enter, help: "open") { state.open_selected() }
 }
 
 fn weight_label(state: App) {

@@ -52,3 +52,40 @@ test "the filter applies as it's typed, even to a letter that's also a command" 
   expect rows_after("/T o o").has("A filter is one name or two.")
   expect shows(rows_after("/q{each("", "\r")}{escape}"), "8 pairs")
 }
+
+test "an opened pair shows the winner in each weight, and what it overrides" {
+  rows = rows_after("/T e\r\r")
+  expect rows[..10] == [
+    "T e",
+    "",
+    "Weight Spacing Winning rule",
+    "Light 0 T e",
+    "Bold -50 @T @o",
+    "╭ Rules in Light ╮",
+    "wins 0 T e two letters",
+    "overridden -60 T @o letter and group",
+    "overridden -70 @T e group and letter",
+    "overridden -80 @T @o two groups",
+  ]
+  expect rows.has("T e governs no other pair.") and not shows(rows, "tie")
+}
+
+test "an opened pair says if a tie decided it, if it flips, or if it has no rule" {
+  tied = App.new(Family.new([weight_of("T @o -60, @T e -70")]))
+  expect shows(rows_after("/T e\r\r", tied), "The top two tie")
+  expect rows_after("/r v\r\r")[0] == "r v flips between weights"
+  expect shows(rows_after("/o T\r\r"), "No rule applies")
+}
+
+test "the other pairs follow the weight, and leave out those that an exception takes" {
+  rows = rows_after("/T e\r\r{each(down, right)}")
+  expect shows(rows, "@T @o governs 4 other pairs")
+  expect shows(rows, "T o -60* -50") and shows(rows, "Tcaron c") and not shows(rows, "T c ")
+}
+
+test "another pair can be opened from there, and Esc retraces the steps" {
+  to_page = "/T e\r\r{right}"
+  expect rows_after("{to_page}\t{down}\r")[0] == "Tcaron c"
+  expect rows_after("{to_page}\t\r{left}{escape}") == rows_after(to_page)
+  expect rows_after("/T e\r\r{escape}") == rows_after("/T e\r")
+}
