@@ -3,9 +3,15 @@ import ./family { Family, PairId }
 import ./filter
 import ./kerning { Pair, Weight }
 
+pub table Tab | key: Char | title: Str | when_empty: Str {
+  pairs       | '1'       | "Pairs"    | "This family has no kerned pairs."
+  flips       | '2'       | "Flips"    | "No pair is tightened in one weight and loosened in another."
+}
+
 // This is copied for each key, so whatever is large is Frozen.
 pub type App {
   pub readonly family: Frozen<Family>,
+  pub readonly tab: Tab = :pairs,
   pub readonly weight_index: Size = 0,
   pub readonly query: Text = "",
   pub is_typing: Bool = false,
@@ -41,6 +47,13 @@ pub fn App.step_weight(edit self, step: Int) {
   @choose_weight((@weight_index + step).floor_mod(@family.weights.size))
 }
 
+pub fn App.choose_tab(edit self, tab: Tab) {
+  @opened.clear()
+  if tab == @tab { return }
+  @tab = tab
+  @refresh_list()
+}
+
 pub fn App.start_filter(edit self) {
   @opened.clear()
   @is_typing = true
@@ -53,7 +66,11 @@ pub fn App.set_query(edit self, query: Str) {
 }
 
 fn App.refresh_list(edit self) {
-  @pairs = Frozen.of(filter.look_up(@family.value, @query))
+  @pairs = Frozen.of(match @tab {
+    :pairs => filter.look_up(@family.value, @query)
+    :flips => filter.pairs(@family.value, @family.flipping, @query)
+  })
+
   @selected = 0
 }
 

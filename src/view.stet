@@ -1,7 +1,7 @@
 // What the screen shows, and what each key does.
 import extra/term_ui as ui
 import extra/tui { Style }
-import ./app { App }
+import ./app { App, Tab }
 import ./filter
 import ./pair_page
 import ./pair_table { muted }
@@ -18,6 +18,10 @@ pub fn show(edit state: App) {
 
   if state.is_typing { return ui.label("enter done  escape clear", style: muted) }
 
+  for tab in Tab.all {
+    if ui.is_pressed(:char(tab.key)) { state.choose_tab(tab) }
+  }
+
   if ui.is_pressed(:left) { state.step_weight(-1) }
   if ui.is_pressed(:right) { state.step_weight(1) }
   if ui.is_pressed(:char('/'), help: "filter") { state.start_filter() }
@@ -27,7 +31,8 @@ pub fn show(edit state: App) {
 
 fn lists(edit state: App, width: Size) {
   ui.row(gap: 1, () => {
-    ui.label("Pairs", style: Style { bold: true }, width: :fill)
+    for tab in Tab.all { tab_label(edit state, tab) }
+    ui.spacer()
     weight_label(state)
   })
 
@@ -40,6 +45,14 @@ fn lists(edit state: App, width: Size) {
   if state.pairs.is_empty() { return ui.text(why_empty(state), style: muted) }
   state.selected = pair_table.show("pairs", state, state.pairs.value, state.selected, width)
   if ui.is_pressed(:enter, help: "open") { state.open_selected() }
+}
+
+fn tab_label(edit state: App, tab: Tab) {
+  ui.row(() => {
+    is_current = tab == state.tab
+    ui.label(" {tab.key} {tab.title} ", style: Style { bold: is_current, reverse: is_current })
+    if ui.is_clicked() { state.choose_tab(tab) }
+  })
 }
 
 fn weight_label(state: App) {
@@ -68,9 +81,5 @@ fn input_line(edit is_typing: Bool, title: Str, text: Str, hint: Str) -> Text {
 
 fn why_empty(state: App) -> Str {
   if filter.has_too_many_terms(state.query) { return "A filter is one name or two." }
-  if state.query.is_blank() {
-    "This family has no kerned pairs."
-  } else {
-    "Nothing here matches the filter."
-  }
+  if state.query.is_blank() { state.tab.when_empty } else { "Nothing here matches the filter." }
 }

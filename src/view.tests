@@ -89,3 +89,10 @@ test "another pair can be opened from there, and Esc retraces the steps" {
   expect rows_after("{to_page}\t\r{left}{escape}") == rows_after(to_page)
   expect rows_after("/T e\r\r{escape}") == rows_after("/T e\r")
 }
+
+test "the pairs that flip can be listed, filtered and opened" {
+  key = Tab.flips.key
+  expect rows_after("{key}")[4..6] == ["r v -5* +12.5* r v", ""]
+  expect rows_after("{key}/T o").has("Nothing here matches the filter.")
+  expect rows_after("{key}\r")[0] == "r v flips between weights"
+}
