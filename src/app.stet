@@ -2,20 +2,28 @@
 import ./family { Family, PairId }
 import ./filter
 import ./kerning { Pair, Weight }
+import ./redundancy { Redundant }
 
-pub table Tab | key: Char | title: Str | when_empty: Str {
-  pairs       | '1'       | "Pairs"    | "This family has no kerned pairs."
-  flips       | '2'       | "Flips"    | "No pair is tightened in one weight and loosened in another."
+pub table Tab | key: Char | title: Str  | when_empty: Str {
+  pairs       | '1'       | "Pairs"     | "This family has no kerned pairs."
+  flips       | '2'       | "Flips"     | "No pair is tightened in one weight and loosened in another."
+  redundant   | '3'       | "Redundant" | "No exception is redundant."
 }
+
+// An exception that's redundant in one weight.
+pub data Finding { weight_index: Size, exception: Redundant }
+
+pub type Rows = pairs(List<PairId>) | exceptions(List<Finding>)
 
 // This is copied for each key, so whatever is large is Frozen.
 pub type App {
   pub readonly family: Frozen<Family>,
+  findings: Frozen<List<Finding>>,
   pub readonly tab: Tab = :pairs,
   pub readonly weight_index: Size = 0,
   pub readonly query: Text = "",
   pub is_typing: Bool = false,
-  pub readonly pairs: Frozen<List<PairId>> = Frozen.of([]),
+  pub readonly rows: Frozen<Rows> = Frozen.of(:pairs([])),
   pub selected: Size = 0,
   // Each of these was opened from the one before it. The last is on the screen.
   pub readonly opened: List<Page> = [],
@@ -27,7 +35,12 @@ pub data Page { pair: Pair, weight_index: Size, others: Frozen<List<PairId>>, se
 pub fn App.new(take loaded: Family) -> App {
   require loaded.weights.size > 0
 
-  var app = App { family: Frozen.of(loaded) }
+  var findings = List<Finding>()
+  for weight_index, weight in loaded.weights {
+    findings.append(redundancy.find(weight).map(exception => Finding { weight_index, exception }))
+  }
+
+  var app = App { family: Frozen.of(loaded), findings: Frozen.of(findings) }
   app.refresh_list()
   app
 }
@@ -66,9 +79,12 @@ pub fn App.set_query(edit self, query: Str) {
 }
 
 fn App.refresh_list(edit self) {
-  @pairs = Frozen.of(match @tab {
-    :pairs => filter.look_up(@family.value, @query)
-    :flips => filter.pairs(@family.value, @family.flipping, @query)
+  @rows = Frozen.of(match @tab {
+    :pairs => :pairs(filter.look_up(@family.value, @query))
+    :flips => :pairs(filter.pairs(@family.value, @family.flipping, @query))
+    :redundant => :exceptions(@findings.filter(finding => {
+      filter.accepts_rule(@family.weights[finding.weight_index], finding.exception.rule, @query)
+    }))
   })
 
   @selected = 0
@@ -82,7 +98,27 @@ fn App.open(edit self, pair: Pair) {
   @opened.push(Page { pair, weight_index: @weight_index, others: Frozen.of(others) })
 }
 
-pub fn App.open_selected(edit self) { @open(@family.pair(@pairs[@selected])) }
+// Returns the pair that the selected row opens, and in which weight. For an exception, that's a
+// pair that it governs, or failing that, one that it covers.
+pub fn App.selected_pair(self) -> (Pair, Size)? {
+  match @rows.value {
+    :pairs(pairs) => (@family.pair(try pairs.get(@selected)), @weight_index)
+    :exceptions(findings) => {
+      finding = try findings.get(@selected)
+      weight = @family.weights[finding.weight_index]
+      rule = finding.exception.rule
+      covered = weight.covered_pairs(rule)
+      pair = covered.first_where(one => weight.winner(one) == rule) else try covered.first()
+      (pair, finding.weight_index)
+    }
+  }
+}
+
+pub fn App.open_selected(edit self) {
+  (pair, weight_index) = @selected_pair() else return
+  @choose_weight(weight_index)
+  @open(pair)
+}
 
 pub fn App.select_other(edit self, row: Size) {
   edit page = @opened.last() else panic("a pair is open")

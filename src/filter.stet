@@ -1,6 +1,8 @@
 // Filters pairs by their letters' names. One term matches either letter, and two terms match the
 // first letter and the second.
 import ./family { Family, PairId }
+import ./groups { Groups, Side }
+import ./kerning { Rule, Weight }
 
 // A term matches the names that begin with it, or after a *, those that contain it. Case matters,
 // since A and a are different letters.
@@ -39,4 +41,20 @@ pub fn look_up(within: Family, query: Str) -> List<PairId> {
 fn named_pair(within: Family, query: Str) -> PairId? {
   [first, second] = query.words().list() else return none
   PairId { first: try within.position(first), second: try within.position(second) }
+}
+
+// A group matches by its own name, or by that of any of its letters.
+pub fn accepts_rule(weight: Weight, rule: Rule, query: Str) -> Bool {
+  match query.words().list() {
+    [] => true
+    [either] => matches_side(either, weight.first_groups, rule.first)
+      or matches_side(either, weight.second_groups, rule.second)
+    [first, second] => matches_side(first, weight.first_groups, rule.first)
+      and matches_side(second, weight.second_groups, rule.second)
+    else => false
+  }
+}
+
+fn matches_side(term: Str, within: Groups, side: Side) -> Bool {
+  matches(term, "{side}") or within.letters(side).any(letter => matches(term, letter))
 }

@@ -1,4 +1,4 @@
-import ./fixtures { weight_of }
+import ./fixtures { rule_of, weight_of }
 
 fn found(query: Str) -> Text {
   sample = Family.new([weight_of("@T v -30, L T -90, T T 10, t v -5")])
@@ -24,4 +24,9 @@ test "two terms match the two letters in order" {
 test "any two of the family's letters can be looked up" {
   expect found("o e") == "o e"
   expect found("o z") == ""
+}
+
+test "a rule matches by its groups and their letters" {
+  expect accepts_rule(weight_of(""), rule_of("T @o"), each("", "T", "e", "T e", "T @o"))
+  expect not accepts_rule(weight_of(""), rule_of("T @o"), each("Tcaron", "e T", "T v", "T e e"))
 }

@@ -2,6 +2,7 @@
 import extra/term_ui as ui
 import extra/tui { Style }
 import ./app { App, Tab }
+import ./exception_table
 import ./filter
 import ./pair_page
 import ./pair_table { muted }
@@ -38,13 +39,26 @@ fn lists(edit state: App, width: Size) {
 
   ui.row(gap: 1, () => {
     state.set_query(input_line(edit state.is_typing, "Filter:", state.query, filter_hint))
-    ui.label(state.pairs.size.with_noun("pair", "pairs"), style: muted)
+    ui.label(row_count(state), style: muted)
   })
 
   ui.separator()
-  if state.pairs.is_empty() { return ui.text(why_empty(state), style: muted) }
-  state.selected = pair_table.show("pairs", state, state.pairs.value, state.selected, width)
-  if ui.is_pressed(:enter, help: "open") { state.open_selected() }
+  state.selected = match state.rows.value {
+    :pairs([]) | :exceptions([]) => return ui.text(why_empty(state), style: muted)
+    :pairs(pairs) => pair_table.show("pairs", state, pairs, state.selected, width)
+    :exceptions(findings) => exception_table.show(state, findings)
+  }
+
+  if state.selected_pair() is not none and ui.is_pressed(:enter, help: "open") {
+    state.open_selected()
+  }
+}
+
+fn row_count(state: App) -> Text {
+  match state.rows.value {
+    :pairs(pairs) => pairs.size.with_noun("pair", "pairs")
+    :exceptions(findings) => findings.size.with_noun("exception", "exceptions")
+  }
 }
 
 fn tab_label(edit state: App, tab: Tab) {

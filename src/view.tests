@@ -96,3 +96,24 @@ test "the pairs that flip can be listed, filtered and opened" {
   expect rows_after("{key}/T o").has("Nothing here matches the filter.")
   expect rows_after("{key}\r")[0] == "r v flips between weights"
 }
+
+test "a redundant exception is listed with its weight, and opens in that weight" {
+  key = Tab.redundant.key
+  expect rows_after("{key}")[4..6] == ["Bold T c -50 same as @T @o", ""]
+  expect rows_after("{key}/r").has("Nothing here matches the filter.")
+  page = rows_after("{key}\r")
+  expect page[0] == "T c" and shows(page, "Rules in Bold")
+}
+
+test "exceptions that can't both be removed come with a warning" {
+  twins = App.new(Family.new([weight_of("@T @v -80, T @v -50, T v -50")]))
+  rows = rows_after("{Tab.redundant.key}", twins)
+  expect rows.has("Regular T @v -50 overridden for every pair")
+  expect rows.has("! Regular T v -50 same as T @v") and shows(rows, "! Keep this one")
+}
+
+test "an exception for an empty group has no pair to open" {
+  stale = App.new(Family.new([weight_of("T @deleted -30")]))
+  expect rows_after("{Tab.redundant.key}\r", stale)
+    .has("Regular T @deleted -30 its group has no letters")
+}

@@ -1,0 +1,54 @@
+// A table of redundant exceptions, each with the reason why it changes nothing.
+import extra/term_ui as ui
+import ./app { App, Finding }
+import ./pair_table { amount_style, amount_text, muted, warning }
+import ./redundancy { Reason }
+
+// Returns the selected row.
+pub fn show(state: App, findings: [Finding]) -> Size {
+  columns = [
+    ui.TableColumn { title: "", width: :fixed(1) },
+    ui.TableColumn { title: "Weight", width: :at_most(20) },
+    ui.TableColumn { title: "Exception" },
+    ui.TableColumn { title: "Value ", width: :fixed(7), align: :right },
+    ui.TableColumn { title: "Why it changes nothing" },
+  ]
+  selected = ui.table_list(
+    "exceptions",
+    columns,
+    findings.size,
+    state.selected,
+    takes_focus: not state.is_typing,
+    (row, column) => cell(state, findings[row], column),
+  )
+  if findings.any(finding => finding.exception.is_needed_without_others) {
+    ui.label(
+      "! Keep this one if you remove the weight's other redundant exceptions.",
+      style: warning,
+    )
+  }
+
+  selected
+}
+
+fn cell(state: App, finding: Finding, column: Size) {
+  weight = state.family.weights[finding.weight_index]
+  exception = finding.exception
+  amount = weight.rules[exception.rule]
+  match column {
+    0 => ui.label(if exception.is_needed_without_others { "!" } else { "" }, style: warning)
+    1 => ui.label(weight.name)
+    2 => ui.label("{exception.rule}")
+    3 => ui.label("{amount_text(amount)} ", style: amount_style(amount), align: :right)
+    else => ui.label(describe(exception.reason), style: muted)
+  }
+}
+
+fn describe(reason: Reason) -> Text {
+  match reason {
+    :covers_no_pair => "its group has no letters"
+    :always_overridden => "overridden for every pair"
+    :zero_overrides_nothing => "a zero that cancels nothing"
+    :repeats(rules) => "same as {rules.map(rule => "{rule}").join(", ")}"
+  }
+}
