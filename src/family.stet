@@ -6,10 +6,14 @@ import ./kerning { Amount, Pair, Weight }
 // them don't hold names.
 pub data PairId { first: u32, second: u32 }
 
+// A letter that a font has drawn, and the characters that it stands for.
+pub data Glyph { name: Text, chars: List<Char> = [] }
+
 // The lists of letters and pairs are sorted by name.
 pub type Family {
   pub readonly weights: List<Weight>,
   pub readonly letters: List<Text>,
+  pub readonly letter_by_char: Map<Char, Text>,
   // The pairs that have a rule in some weight.
   pub readonly kerned: List<PairId> = [],
   pub readonly flipping: List<PairId> = [],
@@ -26,8 +30,15 @@ pub fn flips(weights: [Weight], pair: Pair) -> Bool {
 }
 
 // The family's letters are `drawn`, along with any others that a group or a rule names.
-pub fn Family.new(take weights: List<Weight>, drawn: [Text] = []) -> Family {
-  var letters = Set.of(drawn)
+pub fn Family.new(take weights: List<Weight>, drawn: [Glyph] = []) -> Family {
+  var letters = Set<Text>(), letter_by_char = Map<Char, Text>()
+  for glyph in drawn {
+    letters.add(glyph.name)
+    for char in glyph.chars {
+      if not letter_by_char.has(char) { letter_by_char[char] = glyph.name }
+    }
+  }
+
   for weight in weights {
     letters.extend(weight.first_groups.group_of.keys())
     letters.extend(weight.second_groups.group_of.keys())
@@ -37,7 +48,7 @@ pub fn Family.new(take weights: List<Weight>, drawn: [Text] = []) -> Family {
     }
   }
 
-  var family = Family { weights, letters: letters.keys().sorted() }
+  var family = Family { weights, letters: letters.keys().sorted(), letter_by_char }
   family.list_pairs()
   family
 }

@@ -19,7 +19,7 @@ test "only the winning rule gives a pair its direction" {
 }
 
 test "the letters come from the font, its groups and its rules" {
-  family = Family.new([weight_of("r y 5")], ["n", "T"])
+  family = Family.new([weight_of("r y 5")], ["n", "T"].map(name => Glyph { name }))
   expect family.letters == ["T", "Tcaron", "c", "e", "n", "o", "r", "v", "y"]
   expect family.position("c") == 2 and family.position(each("", "d", "z")) is none
 }

@@ -1,7 +1,7 @@
 // Loads a family from UFO 3 folders, each of which is one weight.
 import io
 import scan
-import ./family { Family }
+import ./family { Family, Glyph }
 import ./groups { Groups, Side }
 import ./kerning { Rule, Weight }
 import ./plist
@@ -23,19 +23,16 @@ pub fn load(sources: [Path]) -> Family {
   var fonts = List<Font>()
   for source in sources { fonts.append(find_fonts(source)) }
 
-  var weights = List<Weight>(), drawn = List<Text>()
+  var weights = List<Weight>(), drawn = Map<Text, Glyph>()
   for font in fonts {
     var weight = Weight { name: font.title(fonts) }
     read_plist("{font.folder}/groups.plist", top => add_groups(edit weight, top))
     read_plist("{font.folder}/kerning.plist", top => add_rules(edit weight, top))
-    read_plist("{font.folder}/glyphs/contents.plist", top => {
-      for entry in plist.dict(top) { drawn.push(entry.key) }
-    })
-
+    add_glyphs(edit drawn, "{font.folder}/glyphs")
     weights.push(weight)
   }
 
-  Family.new(weights, drawn)
+  Family.new(weights, drawn.values())
 }
 
 fn is_ufo_name(name: Str) -> Bool {
@@ -111,6 +108,26 @@ fn read_xml(path: Path, handle: fn(Element) fails xml_tree.Invalid) {
 // A UFO leaves out a file that would be empty, so a missing one isn't a failure.
 fn read_plist(path: Path, handle: fn(Element) fails xml_tree.Invalid) {
   read_xml(path, root => handle(plist.top(root))) catch io.Error { reason: :missing, .. } {}
+}
+
+// Each glyph has a file of its own, which is only read from the first weight that has it.
+fn add_glyphs(edit drawn: Map<Text, Glyph>, folder: Path) {
+  var files = Map<Text, Text>()
+  read_plist("{folder}/contents.plist", top => {
+    for entry in plist.dict(top) { files[entry.key] = plist.string(entry.value) }
+  })
+
+  for name, file in files {
+    if drawn.has(name) { continue }
+    read_xml("{folder}/{file}", root => drawn[name] = Glyph { name, chars: chars_of(root) })
+  }
+}
+
+fn chars_of(glyph: Element) -> List<Char> {
+  glyph.children.filter(child => child.name == "unicode").map(child => {
+    digits = child.attribute("hex") else fail child.invalid("expected a hex attribute")
+    xml_tree.char_from_digits(digits, 16) else fail child.invalid("{digits} isn't a character")
+  })
 }
 
 // Groups with other names have nothing to do with kerning.

@@ -93,3 +93,13 @@ test "kerning that can't be read isn't taken for no kerning" {
   Fs.files["A.ufo/kerning.plist"] = []
   expect refusal("A.ufo") == "A.ufo/kerning.plist:1: expected <"
 }
+
+test "a glyph's characters come from its own file" {
+  write_ufo("A.ufo")
+  write_plist("A.ufo/glyphs/contents.plist", "<key>Te-cy</key><string>T_e-cy.glif</string>")
+  expect load(["A.ufo"]) fails io.Error { reason: :missing, .. }
+
+  glif = `<glyph name="Te-cy"><unicode hex="0422"/><unicode hex="0442"/><outline/></glyph>`
+  Fs.files["A.ufo/glyphs/T_e-cy.glif"] = copy glif.bytes
+  expect load(["A.ufo"]).letter_by_char.keys() == ['\u{422}', '\u{442}']
+}

@@ -1,0 +1,37 @@
+import ./family { Glyph }
+
+fn named(names: Str) -> Family { Family.new([], names.words().map(name => Glyph { name })) }
+
+fn spelled(within: Family, word: Str) -> Text {
+  pairs(within, word).map(id => "{within.pair(id)}").join(", ")
+}
+
+test "a word's pairs are in its order, with repeats" {
+  expect spelled(named("a b n"), "banana") == "b a, a n, n a, a n, n a"
+  expect spelled(named("a b n"), each("", "a")) == ""
+}
+
+test "letters are found by their usual names" {
+  letters = named("T adieresis comma space uni042F u1F600")
+  expect spelled(letters, "Tä, Я😀")
+    == "T adieresis, adieresis comma, comma space, space uni042F, uni042F u1F600"
+  expect spelled(letters, "Ta\u{308}") == "T adieresis"
+}
+
+test "the font's Unicode values beat its names" {
+  letters = Family.new(
+    [],
+    [
+      Glyph { name: "a" },
+      Glyph { name: "a.alt", chars: ['a'] },
+      Glyph { name: "b", chars: ['\u{2126}'] },
+    ],
+  )
+  expect spelled(letters, "a\u{2126}") == "a.alt b"
+  expect missing_chars(letters, "ab") == ['b']
+}
+
+test "a missing letter doesn't make a pair of its neighbors" {
+  expect spelled(named("T o"), "TßoßTo") == "T o"
+  expect missing_chars(named("T o"), "TßoßTo") == ['ß']
+}
