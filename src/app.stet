@@ -3,11 +3,13 @@ import ./family { Family, PairId }
 import ./filter
 import ./kerning { Pair, Weight }
 import ./redundancy { Redundant }
+import ./words
 
 pub table Tab | key: Char | title: Str  | when_empty: Str {
   pairs       | '1'       | "Pairs"     | "This family has no kerned pairs."
-  flips       | '2'       | "Flips"     | "No pair is tightened in one weight and loosened in another."
-  redundant   | '3'       | "Redundant" | "No exception is redundant."
+  word        | '2'       | "Word"      | "Each pair of neighboring letters in the word will be listed here."
+  flips       | '3'       | "Flips"     | "No pair is tightened in one weight and loosened in another."
+  redundant   | '4'       | "Redundant" | "No exception is redundant."
 }
 
 // An exception that's redundant in one weight.
@@ -22,6 +24,8 @@ pub type App {
   pub readonly tab: Tab = :pairs,
   pub readonly weight_index: Size = 0,
   pub readonly query: Text = "",
+  pub readonly word: Text = "",
+  // Keys go to the word on its tab, and to the filter's query on the others.
   pub is_typing: Bool = false,
   pub readonly rows: Frozen<Rows> = Frozen.of(:pairs([])),
   pub selected: Size = 0,
@@ -64,12 +68,24 @@ pub fn App.choose_tab(edit self, tab: Tab) {
   @opened.clear()
   if tab == @tab { return }
   @tab = tab
+  @is_typing = false
   @refresh_list()
 }
 
 pub fn App.start_filter(edit self) {
-  @opened.clear()
+  @choose_tab(if @tab is :word { :pairs } else { @tab })
   @is_typing = true
+}
+
+pub fn App.start_word(edit self) {
+  @choose_tab(:word)
+  @is_typing = true
+}
+
+pub fn App.set_word(edit self, word: Str) {
+  if word == @word { return }
+  @word = word
+  @refresh_list()
 }
 
 pub fn App.set_query(edit self, query: Str) {
@@ -81,6 +97,7 @@ pub fn App.set_query(edit self, query: Str) {
 fn App.refresh_list(edit self) {
   @rows = Frozen.of(match @tab {
     :pairs => :pairs(filter.look_up(@family.value, @query))
+    :word => :pairs(words.pairs(@family.value, @word))
     :flips => :pairs(filter.pairs(@family.value, @family.flipping, @query))
     :redundant => :exceptions(@findings.filter(finding => {
       filter.accepts_rule(@family.weights[finding.weight_index], finding.exception.rule, @query)

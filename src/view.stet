@@ -5,9 +5,14 @@ import ./app { App, Tab }
 import ./exception_table
 import ./filter
 import ./pair_page
-import ./pair_table { muted }
+import ./pair_table { muted, warning }
+import ./words
 
-const filter_hint = "a letter's name, or two names, as in T o"
+// The lines that the designer types on. `key` starts the typing.
+table Input | title: Str | key: Char | hint: Str {
+  query     | "Filter:"  | '/'       | "a letter's name, or two as in T o"
+  word      | "Word:"    | 'w'       | "a word, such as Toward"
+}
 
 // This runs again after every key, so it changes the state only in answer to one.
 pub fn show(edit state: App) {
@@ -25,7 +30,8 @@ pub fn show(edit state: App) {
 
   if ui.is_pressed(:left) { state.step_weight(-1) }
   if ui.is_pressed(:right) { state.step_weight(1) }
-  if ui.is_pressed(:char('/'), help: "filter") { state.start_filter() }
+  if ui.is_pressed(:char(Input.query.key), help: "filter") { state.start_filter() }
+  if ui.is_pressed(:char(Input.word.key), help: "word") { state.start_word() }
   if ui.is_pressed(:char('q'), help: "quit") { ui.quit() }
   ui.key_help()
 }
@@ -38,10 +44,16 @@ fn lists(edit state: App, width: Size) {
   })
 
   ui.row(gap: 1, () => {
-    state.set_query(input_line(edit state.is_typing, "Filter:", state.query, filter_hint))
+    if state.tab is :word {
+      state.set_word(input_line(edit state.is_typing, :word, state.word))
+    } else {
+      state.set_query(input_line(edit state.is_typing, :query, state.query))
+    }
+
     ui.label(row_count(state), style: muted)
   })
 
+  if state.tab is :word { missing_letters(state) }
   ui.separator()
   state.selected = match state.rows.value {
     :pairs([]) | :exceptions([]) => return ui.text(why_empty(state), style: muted)
@@ -51,6 +63,13 @@ fn lists(edit state: App, width: Size) {
 
   if state.selected_pair() is not none and ui.is_pressed(:enter, help: "open") {
     state.open_selected()
+  }
+}
+
+fn missing_letters(state: App) {
+  missing = words.missing_chars(state.family.value, state.word).map(char => "‘{char}’")
+  if not missing.is_empty() {
+    ui.label("This family has no letter for {missing.join(" ")}", style: warning)
   }
 }
 
@@ -74,14 +93,14 @@ fn weight_label(state: App) {
 }
 
 // Returns the text, as the designer has left it.
-fn input_line(edit is_typing: Bool, title: Str, text: Str, hint: Str) -> Text {
+fn input_line(edit is_typing: Bool, input: Input, text: Str) -> Text {
   var typed = copy text
-  ui.label(title)
+  ui.label(input.title)
   if is_typing {
-    ui.autofocus(title)
-    if ui.text_input(title, edit typed, placeholder: hint) { is_typing = false }
+    ui.autofocus(input.name)
+    if ui.text_input(input.name, edit typed, placeholder: input.hint) { is_typing = false }
   } else if typed.is_empty() {
-    ui.label(hint, style: muted, width: :fill)
+    ui.label("press {input.key} and type {input.hint}", style: muted, width: :fill)
   } else {
     ui.label(typed, style: Style { bold: true }, width: :fill)
   }
@@ -94,6 +113,7 @@ fn input_line(edit is_typing: Bool, title: Str, text: Str, hint: Str) -> Text {
 }
 
 fn why_empty(state: App) -> Str {
+  if state.tab is :word or state.query.is_blank() { return state.tab.when_empty }
   if filter.has_too_many_terms(state.query) { return "A filter is one name or two." }
-  if state.query.is_blank() { state.tab.when_empty } else { "Nothing here matches the filter." }
+  "Nothing here matches the filter."
 }

@@ -117,3 +117,11 @@ test "an exception for an empty group has no pair to open" {
   expect rows_after("{Tab.redundant.key}\r", stale)
     .has("Regular T @deleted -30 its group has no letters")
 }
+
+test "a word lists its pairs, kerned or not, whatever the filter is" {
+  rows = rows_after("/q\rwTerv")
+  expect rows[1] == "Word: Terv 3 pairs"
+  expect rows[4..7] == ["T e 0* -50 T e", "e r · · no rule", "r v -5* +12.5* r v"]
+  expect rows_after("wTerv{down}\r\r")[0] == "e r"
+  expect rows_after("wTe1").has("This family has no letter for ‘1’")
+}
