@@ -27,6 +27,7 @@ pub type App {
   pub readonly word: Text = "",
   // Keys go to the word on its tab, and to the filter's query on the others.
   pub is_typing: Bool = false,
+  pub is_help_open: Bool = false,
   pub readonly rows: Frozen<Rows> = Frozen.of(:pairs([])),
   pub selected: Size = 0,
   // Each of these was opened from the one before it. The last is on the screen.

@@ -4,6 +4,7 @@ import extra/tui { Style }
 import ./app { App, Tab }
 import ./exception_table
 import ./filter
+import ./help
 import ./pair_page
 import ./pair_table { muted, warning }
 import ./words
@@ -32,15 +33,18 @@ pub fn show(edit state: App) {
   if ui.is_pressed(:right) { state.step_weight(1) }
   if ui.is_pressed(:char(Input.query.key), help: "filter") { state.start_filter() }
   if ui.is_pressed(:char(Input.word.key), help: "word") { state.start_word() }
+  if ui.is_pressed(:char('?'), help: "help") { state.is_help_open = true }
   if ui.is_pressed(:char('q'), help: "quit") { ui.quit() }
-  ui.key_help()
+  if state.is_help_open { help.show(edit state.is_help_open) } else { ui.key_help() }
 }
 
 fn lists(edit state: App, width: Size) {
   ui.row(gap: 1, () => {
     for tab in Tab.all { tab_label(edit state, tab) }
     ui.spacer()
-    weight_label(state)
+
+    // The redundant exceptions of every weight are listed together.
+    if state.tab is not :redundant { weight_label(state) }
   })
 
   ui.row(gap: 1, () => {

@@ -125,3 +125,26 @@ test "a word lists its pairs, kerned or not, whatever the filter is" {
   expect rows_after("wTerv{down}\r\r")[0] == "e r"
   expect rows_after("wTe1").has("This family has no letter for ‘1’")
 }
+
+test "? explains the marks, and Esc closes that without going back" {
+  expect shows(rows_after("?"), "an exception supplies it")
+  expect rows_after("\r?{escape}") == rows_after("\r")
+}
+
+test "no keys or clicks, on any screen, leave a pair showing another weight's pairs" (
+  choices: List<u8>,
+  columns: u8,
+  rows: u8,
+) {
+  var state = two_weights(), session = ui.Session.new((Int(columns), Int(rows) / 4))
+  _ = render(edit session, edit state)
+  for choice in choices.first_items(40) {
+    events = session.active_events()
+    session.send_event(events[choice % events.size])
+    _ = render(edit session, edit state)
+    page = state.opened.last() else continue
+    winner = state.weight().winner(page.pair)
+    expect page.others.value.all(id => state.weight().winner(state.family.pair(id)) == winner)
+    expect page.weight_index == state.weight_index and not state.is_typing
+  }
+}
