@@ -7,6 +7,9 @@ import ./family
 import ./kerning { Pair, Rule, Weight }
 import ./pair_table { amount_style, amount_text, muted, warning }
 
+// What the page needs besides its weights, to show four rules or a few other pairs.
+const reserved_rows = 14
+
 const weight_columns = [
   ui.TableColumn { title: "Weight", width: :at_most(24) },
   ui.TableColumn { title: "Spacing ", width: :at_most(24), align: :right },
@@ -22,7 +25,7 @@ pub fn show(edit state: App, pair: Pair, width: Size, height: Size) {
   })
 
   ui.separator()
-  weight_table(edit state, pair, max_rows: max(height / 4, 1))
+  weight_table(edit state, pair, max_rows: max(height - reserved_rows, 2))
   rules = state.weight().rules_for(pair)
   ui.panel("Rules in {state.weight().name}", () => rule_list(state.weight(), rules))
   if rules.first() is some(winner) { other_pairs(edit state, winner, width) }

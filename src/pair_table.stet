@@ -12,7 +12,7 @@ pub const warning = Style { color: :magenta, bold: true }
 const max_name_width = 28
 const min_rule_width = 18
 const min_weight_width = 7
-const max_weight_width = 12
+const max_weight_width = 28
 const column_gap = 1
 
 pub fn amount_text(amount: Amount) -> Text {

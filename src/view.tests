@@ -148,3 +148,13 @@ test "no keys or clicks, on any screen, leave a pair showing another weight's pa
     expect page.weight_index == state.weight_index and not state.is_typing
   }
 }
+
+test "nine weights with long names can be told apart on a standard screen" {
+  many = App.new(
+    Family.new(List.filled_by(9, n => weight_of("@T @o -9, T @o -5, @T e -7", "SemiCondensed {n}")))
+  )
+  expect shows(rows_after("", many), "Second SemiCondensed 0 ")
+  page = rows_after("/T e\r\r", many)
+  expect page.has("SemiCondensed 0 -5 T @o") and page.has("SemiCondensed 8 -5 T @o")
+  expect shows(page, "The top two tie") and page.has("T o -5* -5* T @o")
+}
