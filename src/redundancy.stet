@@ -113,6 +113,10 @@ fn reason_for(weight: Weight, rule: Rule) -> Reason {
 
 // Returns the weight's redundant exceptions, sorted by name.
 pub fn find(weight: Weight) -> List<Redundant> {
+  claim every rule: Rule {
+    result.any(found => found.rule == rule) == redundant_exceptions(weight).has(rule)
+  }
+
   exceptions = redundant_exceptions(weight).sorted_by(rule => "{rule}")
   tidy = tidied(weight, exceptions)
   exceptions.map(rule => Redundant {
