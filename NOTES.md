@@ -8,6 +8,8 @@
   editors save or export, with one UFO for each weight.
 - **What is an exception?** Here it's any rule that names a letter, even one that is in no group.
   A rule for two groups is never listed as redundant.
+- **Is redundancy judged by weight, or for the whole family?** By weight, since each has its own
+  rules. So an exception can be listed for Light while Bold needs it.
 
 ## What must always hold
 1. The spacing that I see comes from the most specific rule: two letters, then a letter and a group,
@@ -17,4 +19,22 @@
    is listed, and I'm told which ones can't all go together.
 4. A pair is listed as flipping exactly when one weight tightens it and another loosens it.
 5. The pairs that a rule is said to govern are exactly those for which it wins.
-6. My font's files are never changed, and one that's damaged or ambiguous is refused, not guessed at.
+6. My font's files are never changed, and kerning that's damaged or ambiguous is refused.
+
+## Other rules
+- Weights keep the order in which they're named. Those in a folder go by weight class, which is 400
+  if a font gives none, and then by file name.
+- A weight is called by its style name, or by its folder if that's missing or shared.
+- Each weight has its own groups, with one set for first letters and one for second letters.
+- These are refused, with the file, the line and exit code 1: a letter in two groups for one side, a
+  group on the wrong side of a rule, a key that's given twice, and a UFO that isn't version 3.
+- A rule may name a group that isn't defined. It covers no pair.
+- The family's letters are all that any weight draws, groups or kerns. A weight's rules apply to a
+  letter whether or not that weight draws it.
+- A typed character is the first letter that has its Unicode value. Failing that, it's a letter that
+  has no value and the usual name, such as comma, adieresis or uni042F. Failing that, it's reported,
+  and makes no pairs. A word is read in the order typed, with no ligatures or alternates.
+- The filter is case-sensitive, and applies to every list but the word's. An exception matches by its
+  letters, its group's letters, or its group's name with the @.
+- Redundant exceptions are tried for removal in order of name. One that's needed once the earlier
+  ones are gone is marked `!`.
