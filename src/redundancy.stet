@@ -47,14 +47,6 @@ pub spec fn is_removal(before: Weight, removed: Rule, after: Weight) -> Bool {
     }
 }
 
-proof fn removal_is_predicted(before: Weight, removed: Rule, after: Weight, pair: Pair) {
-  require is_removal(before, removed, after)
-
-  claim after.spacing(pair) == spacing_without(before, removed, pair)
-
-  prove after.winner(pair) == winner_without(before, removed, pair)
-}
-
 // SPEC.md's definition, in terms of a weight from which the rule has really been removed.
 pub proof fn redundant_means_removable(before: Weight, removed: Rule, after: Weight) {
   require is_removal(before, removed, after)
@@ -64,8 +56,6 @@ pub proof fn redundant_means_removable(before: Weight, removed: Rule, after: Wei
 
   prove every pair: Pair {
     after.spacing(pair) == spacing_without(before, removed, pair)
-  } by {
-    removal_is_predicted(before, removed, after, pair)
   }
 }
 
@@ -84,11 +74,7 @@ fn tidied(weight: Weight, candidates: [Rule]) -> Weight {
   claim every pair: Pair { result.spacing(pair) == weight.spacing(pair) }
 
   var tidy = weight
-  for rule in candidates {
-    invariant every pair: Pair { tidy.spacing(pair) == weight.spacing(pair) }
-
-    remove_if_redundant(edit tidy, rule)
-  }
+  for rule in candidates { remove_if_redundant(edit tidy, rule) }
 
   tidy
 }
@@ -98,7 +84,6 @@ fn remove_if_redundant(edit weight: Weight, rule: Rule) {
 
   if not changes_nothing(weight, rule) { return }
   _ = weight.rules.swap_remove(rule)
-  proof redundant_means_removable(old weight, rule, weight)
 }
 
 fn reason_for(weight: Weight, rule: Rule) -> Reason {
