@@ -36,5 +36,6 @@
   and makes no pairs. A word is read in the order typed, with no ligatures or alternates.
 - The filter is case-sensitive, and applies to every list but the word's. An exception matches by its
   letters, its group's letters, or its group's name with the @.
-- Redundant exceptions are tried for removal in order of name. One that's needed once the earlier
-  ones are gone is marked `!`.
+- A weight's redundant exceptions are listed by name, and tried for removal from the weakest to the
+  strongest. One that's needed once the earlier ones are gone is marked `!`. So of two that stand in
+  for each other, the one that wins is kept.

@@ -45,8 +45,9 @@ pub type SmallGroup = a | b
 pub type SmallSide = Int where 0 <= it < 5
 pub type SmallAmount = Int where -1 <= it <= 1
 
-pub const small_letters = ["a", "b", "c"]
-const small_sides = ["a", "b", "c", "@a", "@b"]
+// A letter's name may sort before the @ of a group, or after it.
+pub const small_letters = [".notdef", "a", "b"]
+const small_sides = [".notdef", "a", "b", "@a", "@b"]
 
 pub fn small_pairs() -> List<Pair> {
   small_letters.flat_map(first => small_letters.map(second => Pair { first, second }))

@@ -86,6 +86,10 @@ fn remove_if_redundant(edit weight: Weight, rule: Rule) {
   _ = weight.rules.swap_remove(rule)
 }
 
+fn strength(rule: Rule) -> Int {
+  (if rule.first is :letter(_) { 2 } else { 0 }) + (if rule.second is :letter(_) { 1 } else { 0 })
+}
+
 fn reason_for(weight: Weight, rule: Rule) -> Reason {
   governed = weight.governed_pairs(rule)
   if governed.is_empty() {
@@ -103,7 +107,9 @@ pub fn find(weight: Weight) -> List<Redundant> {
   }
 
   exceptions = redundant_exceptions(weight).sorted_by(rule => "{rule}")
-  tidy = tidied(weight, exceptions)
+
+  // The weakest go first, so that no rule is kept for the sake of hiding one that's removed later.
+  tidy = tidied(weight, exceptions.sorted_by(rule => strength(rule)))
   exceptions.map(rule => Redundant {
     rule,
     reason: reason_for(weight, rule),

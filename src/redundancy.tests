@@ -33,14 +33,20 @@ test "of two exceptions that stand in for each other, one is marked to keep" {
   expect found.map(one => one.is_needed_without_others) == [false, true]
 }
 
+test "an exception isn't marked for hiding one that goes too, whatever its letter is called" {
+  letter = each("V", ".notdef", "1")
+  var weight = weight_of("@T @v -50, @T v -70, Tcaron v 1, T v 2, {letter} @v -50, {letter} v -50")
+  weight.first_groups.add("T", letter)
+  expect find(weight).map(one => one.is_needed_without_others) == [false, false, false]
+}
+
 fn is_same_without(weight: Weight, removed: [Rule]) -> Bool {
   var after = copy weight
   after.rules.retain((rule, _) => not removed.has(rule))
   small_pairs().all(pair => plain_spacing(after, pair) == plain_spacing(weight, pair))
 }
 
-test "the list agrees with really removing the rules" (small: SmallWeight) {
-  weight = small.build()
+fn expect_as_if_removed(weight: Weight) {
   found = find(weight)
   for rule, _ in weight.rules {
     is_for_groups = rule.first is :group(_) and rule.second is :group(_)
@@ -48,6 +54,26 @@ test "the list agrees with really removing the rules" (small: SmallWeight) {
       == (not is_for_groups and is_same_without(weight, [rule]))
   }
 
-  unmarked = found.filter(one => not one.is_needed_without_others)
-  expect is_same_without(weight, unmarked.map(one => one.rule))
+  unmarked = found.filter(one => not one.is_needed_without_others).map(one => one.rule)
+  expect is_same_without(weight, unmarked)
+  for one in found {
+    expect one.is_needed_without_others == not is_same_without(weight, unmarked + [one.rule])
+  }
+}
+
+test "the list agrees with really removing the rules" (small: SmallWeight) {
+  expect_as_if_removed(small.build())
+}
+
+test "the list agrees with really removing the rules, for every stack of rules on one pair" {
+  first = each(".notdef", "a")
+  second = each(".notdef", "a")
+  var weight = Weight { name: "Stack" }
+  weight.first_groups.add("a", first)
+  weight.second_groups.add("a", second)
+  for names in ["{first} {second}", "{first} @a", "@a {second}", "@a @a"] {
+    if each(true, false) { weight.rules[rule_of(names)] = each(-1.0, 0.0, 1.0) }
+  }
+
+  expect_as_if_removed(weight)
 }
