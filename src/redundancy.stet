@@ -31,20 +31,26 @@ fn spacing_without(weight: Weight, removed: Rule, pair: Pair) -> Amount {
   if winner_without(weight, removed, pair) is some(rule) { weight.rules[rule] } else { 0.0 }
 }
 
+spec fn is_needed(weight: Weight, rule: Rule) -> Bool {
+  any pair: Pair { spacing_without(weight, rule, pair) != weight.spacing(pair) }
+}
+
 pub fn changes_nothing(weight: Weight, rule: Rule) -> Bool {
-  claim result == every pair: Pair { spacing_without(weight, rule, pair) == weight.spacing(pair) }
+  claim result == not is_needed(weight, rule)
 
   weight.covered_pairs(rule)
     .all(pair => spacing_without(weight, rule, pair) == weight.spacing(pair))
 }
 
+pub spec fn has_same_groups(one: Weight, other: Weight) -> Bool {
+  identical(one.first_groups, other.first_groups)
+    and identical(one.second_groups, other.second_groups)
+}
+
 pub spec fn is_removal(before: Weight, removed: Rule, after: Weight) -> Bool {
-  identical(after.first_groups, before.first_groups)
-    and identical(after.second_groups, before.second_groups)
-    and not after.rules.has(removed)
-    and every rule: Rule {
-      rule == removed or after.rules.get(rule) == before.rules.get(rule)
-    }
+  has_same_groups(after, before) and not after.rules.has(removed) and every rule: Rule {
+    rule == removed or after.rules.get(rule) == before.rules.get(rule)
+  }
 }
 
 // SPEC.md's definition, in terms of a weight from which the rule has really been removed.
@@ -65,22 +71,58 @@ pub fn redundant_exceptions(weight: Weight) -> List<Rule> {
       == (weight.rules.has(rule) and rule.letter_count() > 0 and changes_nothing(weight, rule))
   }
 
+  claim result.all_distinct(rule => rule)
+
   weight.rules.keys().filter(rule => rule.is_exception() and changes_nothing(weight, rule))
 }
 
 // Returns a copy of the weight without each candidate that still changes nothing when its turn
-// comes.
+// comes. The weakest go first, so that none is kept for the sake of hiding one that goes later.
 fn tidied(weight: Weight, candidates: [Rule]) -> Weight {
-  claim every pair: Pair { result.spacing(pair) == weight.spacing(pair) }
+  claim has_same_groups(result, weight)
+  claim every rule: Rule {
+    result.rules.get(rule) == weight.rules.get(rule)
+      or (candidates.has(rule) and not result.rules.has(rule))
+  }
 
+  claim every pair: Pair { result.spacing(pair) == weight.spacing(pair) }
+  claim every rule in candidates {
+    if result.rules.has(rule) { is_needed(result, rule) }
+  }
+
+  weakest_first = candidates.sorted_by(rule => strength(rule))
   var tidy = weight
-  for rule in candidates { remove_if_redundant(edit tidy, rule) }
+  for at, rule in weakest_first {
+    invariant has_same_groups(tidy, weight)
+    invariant every other: Rule {
+      tidy.rules.get(other) == weight.rules.get(other)
+        or (candidates.has(other) and not tidy.rules.has(other))
+    }
+
+    invariant every pair: Pair { tidy.spacing(pair) == weight.spacing(pair) }
+    invariant every done in weakest_first[..at] {
+      if tidy.rules.has(done) { is_needed(tidy, done) }
+    }
+
+    remove_if_redundant(edit tidy, rule)
+  }
 
   tidy
 }
 
 fn remove_if_redundant(edit weight: Weight, rule: Rule) {
+  claim if changes_nothing(old weight, rule) {
+    is_removal(old weight, rule, weight)
+  } else {
+    identical(weight, old weight)
+  }
+
   claim every pair: Pair { weight.spacing(pair) == (old weight).spacing(pair) }
+  claim every weaker: Rule {
+    if strength(weaker) <= strength(rule) and is_needed(old weight, weaker) {
+      is_needed(weight, weaker)
+    }
+  }
 
   if not changes_nothing(weight, rule) { return }
   _ = weight.rules.swap_remove(rule)
@@ -100,19 +142,74 @@ fn reason_for(weight: Weight, rule: Rule) -> Reason {
   if successors.is_empty() { :zero_overrides_nothing } else { :repeats(successors) }
 }
 
+// True if `after` is what's left when a designer removes all that's found and isn't marked to keep.
+pub spec fn is_cleanup(before: Weight, found: [Redundant], after: Weight) -> Bool {
+  has_same_groups(after, before) and every rule: Rule {
+    if found.any(one => one.rule == rule and not one.is_needed_without_others) {
+      not after.rules.has(rule)
+    } else {
+      after.rules.get(rule) == before.rules.get(rule)
+    }
+  }
+}
+
 // Returns the weight's redundant exceptions, sorted by name.
 pub fn find(weight: Weight) -> List<Redundant> {
   claim every rule: Rule {
     result.any(found => found.rule == rule) == redundant_exceptions(weight).has(rule)
   }
 
-  exceptions = redundant_exceptions(weight).sorted_by(rule => "{rule}")
+  claim result.all_distinct(found => found.rule)
 
-  // The weakest go first, so that no rule is kept for the sake of hiding one that's removed later.
-  tidy = tidied(weight, exceptions.sorted_by(rule => strength(rule)))
-  exceptions.map(rule => Redundant {
+  // The unmarked exceptions can all go together, and then each marked one is needed.
+  claim every after: Weight {
+    if is_cleanup(weight, result, after) {
+      every pair: Pair { after.spacing(pair) == weight.spacing(pair) }
+    }
+  }
+
+  claim every after: Weight {
+    if is_cleanup(weight, result, after) {
+      every found in result {
+        if found.is_needed_without_others { not changes_nothing(after, found.rule) }
+      }
+    }
+  }
+
+  exceptions = redundant_exceptions(weight).sorted_by(rule => "{rule}")
+  prove exceptions.all_distinct(rule => rule)
+  tidy = tidied(weight, exceptions)
+  report = exceptions.map(rule => Redundant {
     rule,
     reason: reason_for(weight, rule),
     is_needed_without_others: tidy.rules.has(rule),
   })
+
+  prove is_cleanup(weight, report, tidy)
+  prove every after: Weight {
+    if is_cleanup(weight, report, after) { kerns_alike(after, tidy) }
+  } by {
+    order_is_ignored(after, tidy)
+  }
+
+  report
+}
+
+spec fn kerns_alike(one: Weight, other: Weight) -> Bool {
+  every pair: Pair { one.spacing(pair) == other.spacing(pair) }
+    and every rule: Rule { is_needed(one, rule) == is_needed(other, rule) }
+}
+
+proof fn order_is_ignored(one: Weight, other: Weight) {
+  require has_same_groups(one, other)
+  require every rule: Rule { one.rules.get(rule) == other.rules.get(rule) }
+
+  claim kerns_alike(one, other)
+
+  prove every pair: Pair { one.rules_for(pair) == other.rules_for(pair) }
+  prove every rule: Rule {
+    every pair: Pair {
+      spacing_without(one, rule, pair) == spacing_without(other, rule, pair)
+    }
+  }
 }
