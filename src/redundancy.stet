@@ -132,7 +132,33 @@ fn strength(rule: Rule) -> Int {
   (if rule.first is :letter(_) { 2 } else { 0 }) + (if rule.second is :letter(_) { 1 } else { 0 })
 }
 
+// True if `successor` would win for a pair that `rule` wins for now.
+spec fn takes_over(weight: Weight, rule: Rule, successor: Rule) -> Bool {
+  any pair: Pair {
+    weight.winner(pair) == rule and winner_without(weight, rule, pair) == successor
+  }
+}
+
+// What each reason tells a designer.
+pub spec fn Reason.is_true_of(self, weight: Weight, rule: Rule) -> Bool {
+  has_pair = any pair: Pair { weight.covers(rule, pair) }
+  ever_wins = any pair: Pair { weight.winner(pair) == rule }
+  match self {
+    :covers_no_pair => not has_pair
+    :always_overridden => has_pair and not ever_wins
+    :zero_overrides_nothing => ever_wins
+      and weight.rules.get(rule) == 0.0
+      and every other: Rule { not takes_over(weight, rule, other) }
+    :repeats(others) => others.size > 0
+      and others.all_distinct(other => other)
+      and every other: Rule { others.has(other) == takes_over(weight, rule, other) }
+      and every other in others { weight.rules.get(other) == weight.rules.get(rule) }
+  }
+}
+
 fn reason_for(weight: Weight, rule: Rule) -> Reason {
+  claim if not is_needed(weight, rule) { result.is_true_of(weight, rule) }
+
   governed = weight.governed_pairs(rule)
   if governed.is_empty() {
     return if weight.covered_pairs(rule).is_empty() { :covers_no_pair } else { :always_overridden }
@@ -160,6 +186,7 @@ pub fn find(weight: Weight) -> List<Redundant> {
   }
 
   claim result.all_distinct(found => found.rule)
+  claim every found in result { found.reason.is_true_of(weight, found.rule) }
 
   // The unmarked exceptions can all go together, and then each marked one is needed.
   claim every after: Weight {

@@ -1,4 +1,4 @@
-import ./fixtures { SmallWeight, plain_spacing, rule_of, small_pairs, weight_of }
+import ./fixtures { SmallWeight, plain_spacing, plain_winner, rule_of, small_pairs, weight_of }
 
 fn reasons(rules: Str) -> List<(Text, Reason)> {
   find(weight_of(rules)).map(found => ("{found.rule}", found.reason))
@@ -6,6 +6,20 @@ fn reasons(rules: Str) -> List<(Text, Reason)> {
 
 test "an exception that repeats its group rule is redundant" {
   expect reasons("@T @o -80, T e -80, T c -79.5") == [("T e", :repeats([rule_of("@T @o")]))]
+}
+
+test "each rule that would take over is named once, and no other" {
+  expect reasons("T @o -80, @T @o -80, @T e -80, Tcaron e 1").last()
+    == ("T @o", :repeats(["@T @o", "@T e"].map(rule_of)))
+
+  // T c would still hide @T c, and @T e would still hide @T @o.
+  expect reasons("T @o -80, @T o -80, @T e -80, @T c -9, T c -1, @T @o -5")
+    == [("T @o", :repeats(["@T o", "@T e"].map(rule_of)))]
+}
+
+test "a zero repeats another, even if that takes over only some of its pairs" {
+  expect reasons("T @o 0, @T e 0")
+    == [("@T e", :zero_overrides_nothing), ("T @o", :repeats([rule_of("@T e")]))]
 }
 
 test "a zero is redundant only if it cancels nothing" {
@@ -40,10 +54,34 @@ test "an exception isn't marked for hiding one that goes too, whatever its lette
   expect find(weight).map(one => one.is_needed_without_others) == [false, false, false]
 }
 
+fn without(take weight: Weight, removed: [Rule]) -> Weight {
+  weight.rules.retain((rule, _) => not removed.has(rule))
+  weight
+}
+
 fn is_same_without(weight: Weight, removed: [Rule]) -> Bool {
-  var after = copy weight
-  after.rules.retain((rule, _) => not removed.has(rule))
+  after = without(weight, removed)
   small_pairs().all(pair => plain_spacing(after, pair) == plain_spacing(weight, pair))
+}
+
+fn expect_true_reason(weight: Weight, found: Redundant) {
+  rule = found.rule
+  after = without(weight, [rule])
+  alone = without(weight, after.rules.keys())
+  covered = small_pairs().filter(pair => plain_winner(alone, pair) == rule)
+  governed = covered.filter(pair => plain_winner(weight, pair) == rule)
+  successors = Set.of(governed.filter_map(pair => plain_winner(after, pair)))
+  match found.reason {
+    :covers_no_pair => { expect covered.is_empty() }
+    :always_overridden => { expect covered.size > 0 and governed.is_empty() }
+    :zero_overrides_nothing => {
+      expect governed.size > 0 and successors.is_empty() and weight.rules[rule] == 0.0
+    }
+    :repeats(named) => {
+      expect named.size > 0 and named.size == successors.size and Set.of(named) == successors
+      expect named.all(other => weight.rules[other] == weight.rules[rule])
+    }
+  }
 }
 
 fn expect_as_if_removed(weight: Weight) {
@@ -58,6 +96,7 @@ fn expect_as_if_removed(weight: Weight) {
   expect is_same_without(weight, unmarked)
   for one in found {
     expect one.is_needed_without_others == not is_same_without(weight, unmarked + [one.rule])
+    expect_true_reason(weight, one)
   }
 }
 

@@ -112,6 +112,12 @@ test "exceptions that can't both be removed come with a warning" {
   expect rows.has("! Regular T v -50 same as T @v") and shows(rows, "! Keep this one")
 }
 
+test "a reason names each rule that would take over, or says that none would" {
+  light = weight_of("T @o -8, @T o -8, @T e -8, @T c -8, r v 0", "Light")
+  expect rows_after("{Tab.redundant.key}", App.new(Family.new([light])))[4..7]
+    == ["Light T @o -8 same as @T o, @T e, @T c", "Light r v 0 a zero that cancels nothing", ""]
+}
+
 test "an exception for an empty group has no pair to open" {
   stale = App.new(Family.new([weight_of("T @deleted -30")]))
   expect rows_after("{Tab.redundant.key}\r", stale)
