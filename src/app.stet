@@ -33,9 +33,32 @@ pub type App {
   // Each of these was opened from the one before it. The last is on the screen.
   pub readonly opened: List<Page> = [],
 }
+  claim @weight_index < @family.weights.size
+  claim every page in @opened { page.is_true_of(@family.value) }
+  claim if @opened.last() is some(page) { page.weight_index == @weight_index }
 
 // An opened pair. `others` are the other pairs that its winning rule governs in that weight.
 pub data Page { pair: Pair, weight_index: Size, others: Frozen<List<PairId>>, selected: Size = 0 }
+
+pub spec fn Page.is_true_of(self, within: Family) -> Bool {
+  @weight_index < within.weights.size
+    and are_other_pairs(@others.value, within.letters, within.weights[@weight_index], @pair)
+}
+
+// True if `ids` has each other pair that shares this one's winning rule, once, and nothing else.
+pub spec fn are_other_pairs(ids: [PairId], letters: [Text], weight: Weight, pair: Pair) -> Bool {
+  every id in ids { id.is_within(letters) }
+    and every later in 0..ids.size {
+      every at in 0..later {
+        letters[ids[at].first] != letters[ids[later].first]
+          or letters[ids[at].second] != letters[ids[later].second]
+      }
+    }
+    and every other: Pair {
+      ids.any(id => id.stands_for(letters, other))
+        == (other != pair and weight.winner(pair) is some(rule) and weight.winner(other) == rule)
+    }
+}
 
 pub fn App.new(take loaded: Family) -> App {
   require loaded.weights.size > 0
@@ -57,7 +80,7 @@ pub fn App.choose_weight(edit self, index: Size) {
 
   if index == @weight_index { return }
   @weight_index = index
-  if @opened.pop() is some(page) { @open(page.pair) }
+  if edit @opened.last() is some(page) { page = Page.new(@family.value, index, page.pair) }
 }
 
 // Goes around from the last weight to the first.
@@ -108,13 +131,25 @@ fn App.refresh_list(edit self) {
   @selected = 0
 }
 
-fn App.open(edit self, pair: Pair) {
-  weight = @weight()
-  governed = weight.winner(pair).map(rule => weight.governed_pairs(rule)) else []
-  var others = governed.filter(other => other != pair).map(other => @family.id_of(other))
-  others.sort_by(id => (id.first, id.second))
-  @opened.push(Page { pair, weight_index: @weight_index, others: Frozen.of(others) })
+fn other_pairs(within: Family, weight: Weight, pair: Pair) -> List<PairId> {
+  claim are_other_pairs(result, within.letters, weight, pair)
+
+  rule = weight.winner(pair) else return []
+  others = weight.governed_pairs(rule).filter(other => other != pair)
+  var ids = others.map(other => within.id_of(other))
+  prove others.all_distinct(other => other)
+  prove every at in 0..ids.size { ids[at].stands_for(within.letters, others[at]) }
+  prove are_other_pairs(ids, within.letters, weight, pair)
+  ids.sort_by(id => (id.first, id.second))
+  ids
 }
+
+fn Page.new(within: Family, weight_index: Size, pair: Pair) -> Page {
+  others = other_pairs(within, within.weights[weight_index], pair)
+  Page { pair, weight_index, others: Frozen.of(others) }
+}
+
+fn App.open(edit self, pair: Pair) { @opened.push(Page.new(@family.value, @weight_index, pair)) }
 
 // Returns the pair that the selected row opens, and in which weight. For an exception, that's a
 // pair that it governs, or failing that, one that it covers.

@@ -62,7 +62,17 @@ pub fn Family.pair(self, id: PairId) -> Pair {
   Pair { first: @letters[id.first], second: @letters[id.second] }
 }
 
+pub spec fn PairId.is_within(self, letters: [Text]) -> Bool {
+  @first < letters.size and @second < letters.size
+}
+
+pub spec fn PairId.stands_for(self, letters: [Text], pair: Pair) -> Bool {
+  @is_within(letters) and letters[@first] == pair.first and letters[@second] == pair.second
+}
+
 pub fn Family.id_of(self, pair: Pair) -> PairId {
+  claim result.stands_for(@letters, pair)
+
   PairId { first: @known_position(pair.first), second: @known_position(pair.second) }
 }
 

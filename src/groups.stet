@@ -22,6 +22,7 @@ pub type Groups {
   claim every group, letters in @members {
     every letter in letters { @group_of.get(letter) == group }
   }
+  claim every _, letters in @members { letters.all_distinct(letter => letter) }
 
 pub data AlreadyGrouped { group: Text }
 
@@ -54,6 +55,7 @@ pub spec fn Groups.includes(self, side: Side, letter: Text) -> Bool {
 // Returns the letters that a side stands for. A group that was never defined has none.
 pub fn Groups.letters(self, side: Side) -> List<Text> {
   claim every letter: Text { result.has(letter) == @includes(side, letter) }
+  claim result.all_distinct(letter => letter)
 
   match side {
     :letter(name) => [name]

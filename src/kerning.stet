@@ -97,6 +97,7 @@ pub fn Weight.spacing(self, pair: Pair) -> Amount {
 // Returns the pairs that a rule names, whether or not it wins for them.
 pub fn Weight.covered_pairs(self, rule: Rule) -> List<Pair> {
   claim every pair: Pair { result.has(pair) == @covers(rule, pair) }
+  claim result.all_distinct(pair => pair)
 
   firsts = @first_groups.letters(rule.first)
   seconds = @second_groups.letters(rule.second)
@@ -106,6 +107,8 @@ pub fn Weight.covered_pairs(self, rule: Rule) -> List<Pair> {
       pairs.has(pair) == (firsts[..at].has(pair.first) and seconds.has(pair.second))
     }
 
+    invariant pairs.all_distinct(pair => pair)
+
     pairs.append(seconds.map(second => Pair { first, second }))
   }
 
@@ -114,6 +117,7 @@ pub fn Weight.covered_pairs(self, rule: Rule) -> List<Pair> {
 
 pub fn Weight.governed_pairs(self, rule: Rule) -> List<Pair> {
   claim every pair: Pair { result.has(pair) == (@winner(pair) == rule) }
+  claim result.all_distinct(pair => pair)
 
   @covered_pairs(rule).filter(pair => @winner(pair) == rule)
 }

@@ -1,6 +1,7 @@
 // A Session runs the view with no terminal.
-import ./family { Family }
-import ./fixtures { weight_of }
+import ./family { Family, Glyph }
+import ./fixtures { SmallWeight, plain_winner, small_letters, small_pairs, weight_of }
+import ./kerning { Pair, Weight }
 
 const down = "\x1b[B"
 const right = "\x1b[C"
@@ -26,6 +27,13 @@ fn rows_after(keys: Str, take state: App = two_weights()) -> List<Text> {
 }
 
 fn shows(rows: [Text], text: Str) -> Bool { rows.any(row => row.contains(text)) }
+
+fn plain_others(letters: [Text], weight: Weight, pair: Pair) -> List<Pair> {
+  rule = plain_winner(weight, pair) else return []
+  letters
+    .flat_map(first => letters.map(second => Pair { first, second }))
+    .filter(other => other != pair and plain_winner(weight, other) == rule)
+}
 
 test "the list tells a group rule, an exception, a zero and no rule apart" {
   rows = rows_after("")
@@ -81,6 +89,39 @@ test "the other pairs follow the weight, and leave out those that an exception t
   rows = rows_after("/T e\r\r{each(down, right)}")
   expect shows(rows, "@T @o governs 4 other pairs")
   expect shows(rows, "T o -60* -50") and shows(rows, "Tcaron c") and not shows(rows, "T c ")
+}
+
+test "an opened pair counts and lists each other pair that its rule wins for" (
+  smalls: [SmallWeight; 2],
+  choice: u8,
+) {
+  weights = smalls.map(small => small.build())
+  loaded = Family.new(weights, small_letters.map(name => Glyph { name }))
+  pair = small_pairs()[choice % small_pairs().size]
+  for steps, weight in weights {
+    rows = rows_after("/{pair}\r\r{right.repeat(steps)}", App.new(loaded))
+    rule = plain_winner(weight, pair) else {
+      expect shows(rows, "No rule applies") and not shows(rows, "governs")
+      continue
+    }
+
+    others = plain_others(loaded.letters, weight, pair)
+    if others.is_empty() {
+      expect rows.has("{rule} governs no other pair.")
+      continue
+    }
+
+    title = "╭ {rule} governs {others.size} other pair{if others.size > 1 { "s" } else { "" }} ╮"
+    top = rows.find(title) else panic("{title} isn't in {rows}")
+    listed = rows[top + 2..].filter(row => small_pairs().any(one => row.starts_with("{one} ")))
+    expect listed.map(row => row.words().list()[..2].join(" ")) == others.map(other => "{other}")
+  }
+}
+
+test "the other pairs are in order of name, however their group lists them" {
+  rows = rows_after("/Tcaron o\r\r", App.new(Family.new([weight_of("@T @o -8")])))
+  expect rows.filter(row => row.starts_with("T") and row.ends_with("@o"))
+    == ["T c", "T e", "T o", "Tcaron c", "Tcaron e"].map(pair => "{pair} -8 @T @o")
 }
 
 test "another pair can be opened from there, and Esc retraces the steps" {
@@ -149,8 +190,8 @@ test "no keys or clicks, on any screen, leave a pair showing another weight's pa
     session.send_event(events[choice % events.size])
     _ = render(edit session, edit state)
     page = state.opened.last() else continue
-    winner = state.weight().winner(page.pair)
-    expect page.others.value.all(id => state.weight().winner(state.family.pair(id)) == winner)
+    expect page.others.value.map(id => state.family.pair(id))
+      == plain_others(state.family.letters, state.weight(), page.pair)
     expect page.weight_index == state.weight_index and not state.is_typing
   }
 }
