@@ -1,4 +1,7 @@
-import ./fixtures { SmallWeight, plain_spacing, plain_winner, small_pairs, weight_of }
+import ./fixtures {
+  SmallWeight, all_pairs, plain_spacing, plain_winner, small_letters, weight_of, wide_letters,
+  wide_weights,
+}
 
 fn flipping_in(weights: [Str]) -> List<Text> {
   family = Family.new(weights.map(rules => weight_of(rules)))
@@ -24,18 +27,25 @@ test "the letters come from the font, its groups and its rules" {
   expect family.position("c") == 2 and family.position(each("", "d", "z")) is none
 }
 
-test "the lists agree with trying every pair, though groups differ by weight" (
-  smalls: List<SmallWeight>,
-) {
-  weights = smalls.map(small => small.build())
+fn expect_plain_lists(weights: [Weight], letters: [Text]) {
   family = Family.new(weights)
-  kerned =
-    small_pairs().filter(pair => weights.any(weight => plain_winner(weight, pair) is not none))
-  flipping = small_pairs().filter(pair => {
+  pairs = all_pairs(letters)
+  kerned = pairs.filter(pair => weights.any(weight => plain_winner(weight, pair) is not none))
+  flipping = pairs.filter(pair => {
     amounts = weights.map(weight => plain_spacing(weight, pair))
     amounts.any(one => amounts.any(other => one * other < 0.0))
   })
 
   expect family.kerned.map(id => family.pair(id)) == kerned
   expect family.flipping.map(id => family.pair(id)) == flipping
+}
+
+test "the lists agree with trying every pair, though groups differ by weight" (
+  smalls: List<SmallWeight>,
+) {
+  expect_plain_lists(smalls.map(small => small.build()), small_letters)
+}
+
+test "the lists agree with trying every pair, though letters differ by weight" (seed: u32) {
+  expect_plain_lists(wide_weights(seed), wide_letters)
 }

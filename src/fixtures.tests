@@ -1,4 +1,5 @@
 // Short ways to write kerning in a test.
+import random { Rng }
 import ./groups { Groups, Side }
 import ./kerning { Pair, Rule, Weight }
 
@@ -46,12 +47,14 @@ pub type SmallSide = Int where 0 <= it < 5
 pub type SmallAmount = Int where -1 <= it <= 1
 
 // A letter's name may sort before the @ of a group, or after it.
-pub const small_letters = [".notdef", "a", "b"]
+pub const small_letters: List<Text> = [".notdef", "a", "b"]
 const small_sides = [".notdef", "a", "b", "@a", "@b"]
 
-pub fn small_pairs() -> List<Pair> {
-  small_letters.flat_map(first => small_letters.map(second => Pair { first, second }))
+pub fn all_pairs(letters: [Text]) -> List<Pair> {
+  letters.flat_map(first => letters.map(second => Pair { first, second }))
 }
+
+pub fn small_pairs() -> List<Pair> { all_pairs(small_letters) }
 
 fn small_groups(choices: [SmallGroup?; 3]) -> Groups {
   var built = Groups.new()
@@ -74,6 +77,60 @@ pub fn SmallWeight.build(self) -> Weight {
   }
 
   weight
+}
+
+// Sorted. Some begin with others, differ only in case, look like groups or need escaping in XML.
+pub const wide_letters: List<Text> = [
+  "&", ".notdef", "1", "<'\">", "@T", "A", "AE", "T", "T.sc", "Tcaron", "V", "a", "a.alt", "f_f",
+  "o", "public.kern1", "t", "v", "é", "Я",
+]
+
+const wide_amounts = [0.0, -0.0, -80.0, 80.0, -12.5, 0.1, -0.001, 0.30000000000000004, -32768.0]
+
+// A weight with more names than a SmallWeight. It may be nearly empty or crowded, and its rules may
+// name letters that are in no group, and groups that have no letters.
+fn wide_weight(edit rng: Rng, name: Str) -> Weight {
+  letters = rng.sample(wide_letters, rng.between(1, wide_letters.size))
+  group_names = rng.sample(wide_letters, rng.between(1, 5))
+  var weight = Weight {
+    name,
+    first_groups: wide_groups(edit rng, letters, group_names),
+    second_groups: wide_groups(edit rng, letters, group_names),
+  }
+
+  for _ in 0..rng.below(40) {
+    first = wide_side(edit rng, letters, group_names)
+    second = wide_side(edit rng, letters, group_names)
+    weight.rules[Rule { first, second }] = wide_amounts[rng.below(wide_amounts.size)]
+  }
+
+  weight
+}
+
+// Returns one to five weights, called W0, W1 and so on.
+pub fn wide_weights(seed: u32) -> List<Weight> {
+  var rng = random.new(seed)
+  count = rng.between(1, 5)
+  List.filled_by(count, n => wide_weight(edit rng, "W{n}"))
+}
+
+fn pick(edit rng: Rng, names: [Text]) -> Text { names[rng.below(names.size)] }
+
+fn wide_groups(edit rng: Rng, letters: [Text], group_names: [Text]) -> Groups {
+  var built = Groups.new()
+  for letter in letters {
+    if rng.chance(0.7) { built.add(pick(edit rng, group_names), letter) }
+  }
+
+  built
+}
+
+fn wide_side(edit rng: Rng, letters: [Text], group_names: [Text]) -> Side {
+  if rng.chance(0.5) {
+    :letter(pick(edit rng, letters))
+  } else {
+    :group(pick(edit rng, group_names))
+  }
 }
 
 // The model of SPEC.md's precedence: score every rule, and keep the best.

@@ -1,6 +1,6 @@
 // A Session runs the view with no terminal.
 import ./family { Family, Glyph }
-import ./fixtures { SmallWeight, plain_winner, small_letters, small_pairs, weight_of }
+import ./fixtures { SmallWeight, all_pairs, plain_winner, small_letters, small_pairs, weight_of }
 import ./kerning { Pair, Weight }
 
 const down = "\x1b[B"
@@ -30,9 +30,7 @@ fn shows(rows: [Text], text: Str) -> Bool { rows.any(row => row.contains(text)) 
 
 fn plain_others(letters: [Text], weight: Weight, pair: Pair) -> List<Pair> {
   rule = plain_winner(weight, pair) else return []
-  letters
-    .flat_map(first => letters.map(second => Pair { first, second }))
-    .filter(other => other != pair and plain_winner(weight, other) == rule)
+  all_pairs(letters).filter(other => other != pair and plain_winner(weight, other) == rule)
 }
 
 test "the list tells a group rule, an exception, a zero and no rule apart" {
