@@ -1,10 +1,32 @@
 // The weights of a family, its letters, and the pairs that are kerned or flip.
 import ./groups { Side }
-import ./kerning { Amount, Pair, Weight }
+import ./kerning { Amount, Pair, Rule, Weight }
+
+part pair_lists
 
 // A pair, as positions in `Family.letters`. A large family kerns millions of pairs, so lists of
 // them don't hold names.
 pub data PairId { first: u32, second: u32 }
+
+pub spec fn PairId.is_within(self, letters: [Text]) -> Bool {
+  @first < letters.size and @second < letters.size
+}
+
+pub spec fn PairId.stands_for(self, letters: [Text], pair: Pair) -> Bool {
+  @is_within(letters) and letters[@first] == pair.first and letters[@second] == pair.second
+}
+
+pub spec fn PairId.is_before(self, first: Int, second: Int) -> Bool {
+  @first < first or (@first == first and @second < second)
+}
+
+fn PairId.pair(self, letters: [Text]) -> Pair {
+  require @first < letters.size and @second < letters.size
+
+  claim never panics
+
+  Pair { first: letters[@first], second: letters[@second] }
+}
 
 // A letter that a font has drawn, and the characters that it stands for.
 pub data Glyph { name: Text, chars: List<Char> = [] }
@@ -15,123 +37,135 @@ pub type Family {
   pub readonly letters: List<Text>,
   pub readonly letter_by_char: Map<Char, Text>,
   // The pairs that have a rule in some weight.
-  pub readonly kerned: List<PairId> = [],
-  pub readonly flipping: List<PairId> = [],
+  pub readonly kerned: List<PairId>,
+  pub readonly flipping: List<PairId>,
+}
+  claim is_alphabet(@letters)
+
+  // Every pair that has a rule has an id, so the lists can't miss one for lack of a letter.
+  claim every weight in @weights { is_spelled_by(weight, @letters) }
+  claim every id: PairId {
+    @kerned.has(id) == (id.is_within(@letters) and is_kerned(@weights, id.pair(@letters)))
+  }
+  claim every id: PairId {
+    @flipping.has(id) == (id.is_within(@letters) and is_flipping(@weights, id.pair(@letters)))
+  }
+  claim is_in_order(@kerned) and is_in_order(@flipping)
+
+// True if the letters are sorted, and none is there twice.
+pub spec fn is_alphabet(letters: [Text]) -> Bool {
+  every later in 0..letters.size {
+    every at in 0..later { letters[at] < letters[later] }
+  }
+}
+
+// True if the pairs are sorted, and none is there twice.
+pub spec fn is_in_order(ids: [PairId]) -> Bool {
+  every later in 0..ids.size {
+    every at in 0..later { ids[at].is_before(ids[later].first, ids[later].second) }
+  }
+}
+
+// True if `letters` has both letters of each pair that the weight has a rule for.
+pub spec fn is_spelled_by(weight: Weight, letters: [Text]) -> Bool {
+  every pair: Pair {
+    if weight.winner(pair) is not none { letters.has(pair.first) and letters.has(pair.second) }
+  }
+}
+
+pub spec fn is_kerned(weights: [Weight], pair: Pair) -> Bool {
+  any weight in weights { weight.winner(pair) is not none }
+}
+
+pub spec fn is_flipping(weights: [Weight], pair: Pair) -> Bool {
+  any tight in weights {
+    any loose in weights { tight.spacing(pair) < 0.0 < loose.spacing(pair) }
+  }
 }
 
 // Zero has no direction, so a pair that's only kerned in some weights doesn't flip.
 pub fn flips(weights: [Weight], pair: Pair) -> Bool {
-  claim result == any tight in weights {
-    any loose in weights { tight.spacing(pair) < 0.0 < loose.spacing(pair) }
-  }
+  claim result == is_flipping(weights, pair)
 
   weights.any(weight => weight.spacing(pair) > 0.0)
     and weights.any(weight => weight.spacing(pair) < 0.0)
 }
 
-// The family's letters are `drawn`, along with any others that a group or a rule names.
 pub fn Family.new(take weights: List<Weight>, drawn: [Glyph] = []) -> Family {
-  var letters = Set<Text>(), letter_by_char = Map<Char, Text>()
+  claim identical(result.weights, old weights)
+
+  var letter_by_char = Map<Char, Text>()
   for glyph in drawn {
-    letters.add(glyph.name)
     for char in glyph.chars {
       if not letter_by_char.has(char) { letter_by_char[char] = glyph.name }
     }
   }
 
-  for weight in weights {
-    letters.extend(weight.first_groups.group_of.keys())
-    letters.extend(weight.second_groups.group_of.keys())
-    for rule, _ in weight.rules {
-      if rule.first is :letter(name) { letters.add(name) }
-      if rule.second is :letter(name) { letters.add(name) }
-    }
+  letters = list_letters(weights, drawn)
+  (kerned, flipping) = list_pairs(weights, letters)
+  Family { weights, letters, letter_by_char, kerned, flipping }
+}
+
+// The family's letters are `drawn`, along with any others that a group or a rule names.
+fn list_letters(weights: [Weight], drawn: [Glyph]) -> List<Text> {
+  claim is_alphabet(result)
+  claim every weight in weights { is_spelled_by(weight, result) }
+
+  var letters = Set.of(drawn.map(glyph => glyph.name))
+  for at, weight in weights {
+    invariant every done in weights[..at] { is_spelled_by(done, letters.keys()) }
+
+    add_letters(edit letters, weight)
   }
 
-  var family = Family { weights, letters: letters.keys().sorted(), letter_by_char }
-  family.list_pairs()
-  family
+  letters.keys().sorted()
 }
 
-pub fn Family.position(self, letter: Str) -> u32? {
-  at = @letters.partition_point(name => name < letter)
-  if @letters.get(at) == letter { u32(at) } else { none }
+fn add_letters(edit letters: Set<Text>, weight: Weight) {
+  claim every letter in old letters { letters.has(letter) }
+  claim is_spelled_by(weight, letters.keys())
+
+  letters.extend(weight.first_groups.group_of.keys())
+  letters.extend(weight.second_groups.group_of.keys())
+  spec grouped = letters
+  for rule, _ in weight.rules {
+    invariant every letter in grouped { letters.has(letter) }
+    invariant every done, _ in weight.rules {
+      if not _rest.has(done) {
+        (if done.first is :letter(name) { letters.has(name) })
+          and (if done.second is :letter(name) { letters.has(name) })
+      }
+    }
+
+    if rule.first is :letter(name) { letters.add(name) }
+    if rule.second is :letter(name) { letters.add(name) }
+  }
 }
+
+pub fn Family.position(self, letter: Str) -> u32? { position_in(@letters, letter) }
 
 pub fn Family.pair(self, id: PairId) -> Pair {
-  Pair { first: @letters[id.first], second: @letters[id.second] }
-}
+  claim id.stands_for(@letters, result)
 
-pub spec fn PairId.is_within(self, letters: [Text]) -> Bool {
-  @first < letters.size and @second < letters.size
-}
-
-pub spec fn PairId.stands_for(self, letters: [Text], pair: Pair) -> Bool {
-  @is_within(letters) and letters[@first] == pair.first and letters[@second] == pair.second
+  id.pair(@letters)
 }
 
 pub fn Family.id_of(self, pair: Pair) -> PairId {
   claim result.stands_for(@letters, pair)
 
-  PairId { first: @known_position(pair.first), second: @known_position(pair.second) }
-}
-
-fn Family.known_position(self, letter: Str) -> u32 {
-  @position(letter) else panic("the letter is one of the family's")
-}
-
-// A rule, with the letters of its second side spelled out.
-type Reach { seconds: Frozen<List<u32>>, amount: Amount }
-
-// Returns the rules of every weight, filed by the weight and their first side.
-fn Family.reaches(self) -> List<Map<Side, List<Reach>>> {
-  @weights.map(weight => {
-    var spelled = Map<Side, Frozen<List<u32>>>(), by_first = Map<Side, List<Reach>>()
-    for rule, amount in weight.rules {
-      seconds = spelled.get_or_insert_by(rule.second, () => {
-        names = weight.second_groups.letters(rule.second)
-        Frozen.of(names.map(name => @known_position(name)))
-      })
-
-      by_first.get_or_insert(rule.first, []).push(Reach { seconds, amount })
-    }
-
-    by_first
-  })
-}
-
-// What the rules that cover a pair are like, whether or not they win.
-type Coverage { has_rule: Bool = false, has_negative: Bool = false, has_positive: Bool = false }
-
-// Looking up every pair in every weight would be slow. So this works outward from the rules, and
-// only asks whether a pair flips if rules of both signs cover it.
-fn Family.list_pairs(edit self) {
-  reaches = @reaches()
-  for first, letter in @letters {
-    var row = List<Coverage>()
-    for at, weight in @weights {
-      for side in weight.first_groups.sides_for(letter) {
-        rules = reaches[at].get(side) else continue
-        row.grow_to(@letters.size, Coverage {})
-        for reach in rules { mark(edit row, reach) }
-      }
-    }
-
-    for second, coverage in row {
-      id = PairId { first: u32(first), second: u32(second) }
-      if coverage.has_rule { @kerned.push(id) }
-      if coverage.has_negative and coverage.has_positive and flips(@weights, @pair(id)) {
-        @flipping.push(id)
-      }
-    }
+  PairId {
+    first: known_position(@letters, pair.first),
+    second: known_position(@letters, pair.second),
   }
 }
 
-fn mark(edit row: [Coverage], reach: Reach) {
-  for second in reach.seconds.value {
-    edit coverage = row[second]
-    coverage.has_rule = true
-    if reach.amount < 0.0 { coverage.has_negative = true }
-    if reach.amount > 0.0 { coverage.has_positive = true }
-  }
+fn position_in(letters: [Text], letter: Str) -> u32? {
+  at = letters.partition_point(name => name < letter)
+  if letters.get(at) == letter { u32(at) } else { none }
+}
+
+fn known_position(letters: [Text], letter: Str) -> u32 {
+  claim result < letters.size and letters[result] == letter
+
+  position_in(letters, letter) else panic("the letter is one of the family's")
 }
