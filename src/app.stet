@@ -17,6 +17,31 @@ pub data Finding { weight_index: Size, exception: Redundant }
 
 pub type Rows = pairs(List<PairId>) | exceptions(List<Finding>)
 
+// A filter can only leave rows out. With no filter, the whole list is there.
+pub spec fn is_filtered<T: Exact>(listed: [T], whole: [T], query: Str) -> Bool {
+  if query.is_empty() {
+    listed == whole
+  } else {
+    every row in listed { whole.has(row) }
+  }
+}
+
+// This says nothing about which pairs a word has.
+pub spec fn Rows.is_list_for(
+  self,
+  tab: Tab,
+  within: Family,
+  findings: [Finding],
+  query: Str,
+) -> Bool {
+  match tab {
+    :pairs => self is :pairs(ids) and if query.is_empty() { ids == within.kerned }
+    :word => self is :pairs(_)
+    :flips => self is :pairs(ids) and is_filtered(ids, within.flipping, query)
+    :redundant => self is :exceptions(listed) and is_filtered(listed, findings, query)
+  }
+}
+
 // This is copied for each key, so whatever is large is Frozen.
 pub type App {
   pub readonly family: Frozen<Family>,
@@ -28,12 +53,14 @@ pub type App {
   // Keys go to the word on its tab, and to the filter's query on the others.
   pub is_typing: Bool = false,
   pub is_help_open: Bool = false,
-  pub readonly rows: Frozen<Rows> = Frozen.of(:pairs([])),
+  pub readonly rows: Frozen<Rows>,
   pub selected: Size = 0,
   // Each of these was opened from the one before it. The last is on the screen.
   pub readonly opened: List<Page> = [],
 }
   claim @weight_index < @family.weights.size
+  claim @findings.value == findings_in(@family.weights)
+  claim @rows.value.is_list_for(@tab, @family.value, @findings.value, @query)
   claim every page in @opened { page.is_true_of(@family.value) }
   claim if @opened.last() is some(page) { page.weight_index == @weight_index }
 
@@ -60,17 +87,37 @@ pub spec fn are_other_pairs(ids: [PairId], letters: [Text], weight: Weight, pair
     }
 }
 
-pub fn App.new(take loaded: Family) -> App {
-  require loaded.weights.size > 0
+fn findings_in(weights: [Weight]) -> List<Finding> {
+  claim every finding: Finding {
+    result.has(finding)
+      == (finding.weight_index < weights.size
+        and redundancy.find(weights[finding.weight_index]).has(finding.exception))
+  }
+
+  claim result.all_distinct(finding => (finding.weight_index, finding.exception.rule))
 
   var findings = List<Finding>()
-  for weight_index, weight in loaded.weights {
+  for weight_index, weight in weights {
+    invariant every finding: Finding {
+      findings.has(finding)
+        == (finding.weight_index < weight_index
+          and redundancy.find(weights[finding.weight_index]).has(finding.exception))
+    }
+
+    invariant findings.all_distinct(finding => (finding.weight_index, finding.exception.rule))
+
     findings.append(redundancy.find(weight).map(exception => Finding { weight_index, exception }))
   }
 
-  var app = App { family: Frozen.of(loaded), findings: Frozen.of(findings) }
-  app.refresh_list()
-  app
+  findings
+}
+
+pub fn App.new(take loaded: Family) -> App {
+  require loaded.weights.size > 0
+
+  findings = Frozen.of(findings_in(loaded.weights))
+  rows = Frozen.of(Rows.pairs(loaded.kerned))
+  App { family: Frozen.of(loaded), findings, rows }
 }
 
 pub fn App.weight(self) -> read Weight { @family.weights[@weight_index] }
@@ -91,9 +138,8 @@ pub fn App.step_weight(edit self, step: Int) {
 pub fn App.choose_tab(edit self, tab: Tab) {
   @opened.clear()
   if tab == @tab { return }
-  @tab = tab
   @is_typing = false
-  @refresh_list()
+  @show_list(tab, @query, @word)
 }
 
 pub fn App.start_filter(edit self) {
@@ -108,26 +154,27 @@ pub fn App.start_word(edit self) {
 
 pub fn App.set_word(edit self, word: Str) {
   if word == @word { return }
-  @word = word
-  @refresh_list()
+  @show_list(@tab, @query, word)
 }
 
 pub fn App.set_query(edit self, query: Str) {
   if query == @query { return }
-  @query = query
-  @refresh_list()
+  @show_list(@tab, query, @word)
 }
 
-fn App.refresh_list(edit self) {
-  @rows = Frozen.of(match @tab {
-    :pairs => :pairs(filter.look_up(@family.value, @query))
-    :word => :pairs(words.pairs(@family.value, @word))
-    :flips => :pairs(filter.pairs(@family.value, @family.flipping, @query))
+fn App.show_list(edit self, tab: Tab, take query: Text, take word: Text) {
+  @rows = Frozen.of(match tab {
+    :pairs => :pairs(filter.look_up(@family.value, query))
+    :word => :pairs(words.pairs(@family.value, word))
+    :flips => :pairs(filter.pairs(@family.value, @family.flipping, query))
     :redundant => :exceptions(@findings.filter(finding => {
-      filter.accepts_rule(@family.weights[finding.weight_index], finding.exception.rule, @query)
+      filter.accepts_rule(@family.weights[finding.weight_index], finding.exception.rule, query)
     }))
   })
 
+  @tab = tab
+  @query = query
+  @word = word
   @selected = 0
 }
 

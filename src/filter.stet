@@ -22,6 +22,9 @@ pub fn has_too_many_terms(query: Str) -> Bool { query.words().count() > 2 }
 
 // With one term, the pairs whose first letter matches come first.
 pub fn pairs(within: Family, among: [PairId], query: Str) -> List<PairId> {
+  claim every id in result { among.has(id) }
+  claim if query.is_empty() { result == among }
+
   match query.words().map(term => matching_letters(within, term)) {
     [] => among
     [either] => among.filter(id => either[id.first])
@@ -33,6 +36,8 @@ pub fn pairs(within: Family, among: [PairId], query: Str) -> List<PairId> {
 
 // Returns the kerned pairs that match. Two full names find their pair even if it isn't kerned.
 pub fn look_up(within: Family, query: Str) -> List<PairId> {
+  claim if query.is_empty() { result == within.kerned }
+
   var found = pairs(within, within.kerned, query)
   if named_pair(within, query) is some(id) and not found.has(id) { found.insert(0, id) }
   found
@@ -45,6 +50,8 @@ fn named_pair(within: Family, query: Str) -> PairId? {
 
 // A group matches by its own name, or by that of any of its letters.
 pub fn accepts_rule(weight: Weight, rule: Rule, query: Str) -> Bool {
+  claim if query.is_empty() { result }
+
   match query.words().list() {
     [] => true
     [either] => matches_side(either, weight.first_groups, rule.first)

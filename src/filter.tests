@@ -1,4 +1,4 @@
-import ./fixtures { rule_of, weight_of }
+import ./fixtures { rule_of, weight_of, wide_weights }
 
 fn found(query: Str) -> Text {
   sample = Family.new([weight_of("@T v -30, L T -90, T T 10, t v -5")])
@@ -19,6 +19,31 @@ test "two terms match the two letters in order" {
   expect found("T v") == "T v, Tcaron v"
   expect found("* T") == "L T, T T"
   expect found("T v v") == ""
+}
+
+// Each term, with the letters of a wide weight that it should match.
+const terms: List<(Text, List<Text>)> = [
+  ("T", ["T", "T.sc", "Tcaron"]),
+  ("a", ["a", "a.alt"]),
+  ("*.", [".notdef", "T.sc", "a.alt", "public.kern1"]),
+  ("é", ["é"]),
+]
+
+test "a filter keeps each pair that matches, once" (seed: u32) {
+  sample = Family.new(wide_weights(seed))
+  for among in [sample.kerned, sample.flipping] {
+    whole = among.map(id => sample.pair(id))
+    for (term, names) in terms {
+      expect pairs(sample, among, term).map(id => sample.pair(id))
+        == whole
+          .filter(pair => names.has(pair.first) or names.has(pair.second))
+          .sorted_by(pair => not names.has(pair.first))
+      for (second_term, seconds) in terms {
+        expect pairs(sample, among, "{term} {second_term}").map(id => sample.pair(id))
+          == whole.filter(pair => names.has(pair.first) and seconds.has(pair.second))
+      }
+    }
+  }
 }
 
 test "any two of the family's letters can be looked up" {
