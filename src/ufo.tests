@@ -1,5 +1,6 @@
+import random { Rng }
 import system { FakeDisk }
-import ./fixtures { pair_of, rule_of }
+import ./fixtures { pair_of, rule_of, wide_weights }
 
 with Fs, Disk, FileInfo, FileControl = FakeDisk.new()
 
@@ -25,6 +26,73 @@ fn rule_entry(first: Str, second: Str, amount: Str) -> Text {
   "<key>{first}</key><dict><key>{second}</key><real>{amount}</real></dict>"
 }
 
+fn escaped(name: Str) -> Text {
+  var text = name.replace("&", "&amp;")
+  for (char, entity) in [("<", "lt"), (">", "gt"), ("'", "apos"), ("\"", "quot"), ("é", "#xE9")] {
+    text = text.replace(char, "&{entity};")
+  }
+
+  text
+}
+
+// Returns the inside of a <dict>, in any order.
+fn dict_entries(edit rng: Rng, values: Map<Text, Text>) -> Text {
+  var entries = values.map((key, value) => "\n\t<key>{escaped(key)}</key>\n\t{value}")
+  rng.shuffle(edit entries)
+  entries.join("")
+}
+
+// `number` is 1 for the first side of a pair, and 2 for the second.
+fn ufo_name(side: Side, number: Int) -> Text {
+  match side {
+    :letter(name) => name
+    :group(name) => "public.kern{number}.{name}"
+  }
+}
+
+fn groups_entries(edit rng: Rng, weight: Weight) -> Text {
+  // This group has nothing to do with kerning.
+  var members = Map<Text, Text>()
+  members["T"] = "<string>T</string><string>V</string>"
+  for at, within in [weight.first_groups, weight.second_groups] {
+    for letter, group in within.group_of {
+      members.get_or_insert(ufo_name(:group(group), at + 1), "")
+        .add("<string>{escaped(letter)}</string>")
+    }
+  }
+
+  dict_entries(
+    edit rng,
+    Map.of_pairs(members.map((key, items) => (copy key, "<array>{items}</array>"))),
+  )
+}
+
+fn kerning_entries(edit rng: Rng, weight: Weight) -> Text {
+  var cells = Map<Text, Map<Text, Text>>()
+  for rule, amount in weight.rules {
+    tag = if amount == amount.round() and rng.chance(0.5) { "integer" } else { "real" }
+    edit row = cells.get_or_insert(ufo_name(rule.first, 1), Map())
+    row[ufo_name(rule.second, 2)] = "<{tag}>{amount}</{tag}>"
+  }
+
+  var rows = Map<Text, Text>()
+  for first, row in cells { rows[first] = "<dict>{dict_entries(edit rng, row)}</dict>" }
+  dict_entries(edit rng, rows)
+}
+
+// A file that would be empty may be left out.
+fn write_weight(edit rng: Rng, folder: Str, weight: Weight, class: Int = 400) {
+  write_ufo(folder, info(weight.name, class))
+  has_groups = weight.first_groups.group_of.size + weight.second_groups.group_of.size > 0
+  if has_groups or rng.chance(0.5) {
+    write_plist("{folder}/groups.plist", groups_entries(edit rng, weight))
+  }
+
+  if weight.rules.size > 0 or rng.chance(0.5) {
+    write_plist("{folder}/kerning.plist", kerning_entries(edit rng, weight))
+  }
+}
+
 fn weight_names(sources: [Path]) -> List<Text> { load(sources).weights.map(weight => weight.name) }
 
 fn refusal(source: Path) -> Text {
@@ -47,6 +115,24 @@ test "groups and rules are read, and a group isn't confused with the letter that
   weight = load(["A.ufo"]).weights[0]
   expect weight.spacing(pair_of("T e")) == -12.5
   expect weight.rules_for(pair_of("T o")) == [rule_of("T o")]
+}
+
+test "each weight's groups and rules come back as they were written" (seed: u32) {
+  var rng = random.new(seed)
+  weights = wide_weights(seed)
+
+  // The folders' names are in the opposite order to the weights.
+  for at, weight in weights {
+    write_weight(edit rng, "fonts/{9 - at}.ufo", weight, 100 * (at + 1))
+  }
+
+  loaded = load(["fonts"]).weights
+  expect loaded.map(weight => weight.name) == weights.map(weight => weight.name)
+  for at, weight in weights {
+    expect loaded[at].first_groups.group_of == weight.first_groups.group_of
+    expect loaded[at].second_groups.group_of == weight.second_groups.group_of
+    expect loaded[at].rules == weight.rules
+  }
 }
 
 test "a folder's weights go from light to bold, and those that are named keep their order" {
