@@ -105,9 +105,12 @@ fn read_xml(path: Path, handle: fn(Element) fails xml_tree.Invalid) {
   }
 }
 
-// A UFO leaves out a file that would be empty, so a missing one isn't a failure.
+// A UFO leaves out a file that would be empty, so a missing one isn't a failure. But a link to a
+// file that's gone is.
 fn read_plist(path: Path, handle: fn(Element) fails xml_tree.Invalid) {
-  read_xml(path, root => handle(plist.top(root))) catch io.Error { reason: :missing, .. } {}
+  read_xml(path, root => handle(plist.top(root))) catch io.Error(problem) {
+    if problem.reason is not :missing or io.exists(path) { fail problem }
+  }
 }
 
 // Each glyph has a file of its own, which is only read from the first weight that has it.

@@ -1,6 +1,7 @@
+import file_details
 import random { Rng }
 import system { FakeDisk }
-import ./fixtures { pair_of, rule_of, wide_weights }
+import ./fixtures { pair_of, rule_of, weight_of, wide_weights }
 
 with Fs, Disk, FileInfo, FileControl = FakeDisk.new()
 
@@ -168,6 +169,8 @@ test "a group on the wrong side of a rule is refused" {
 test "what isn't UFO 3 is refused" {
   write_plist("A.ufo/metainfo.plist", "<key>formatVersion</key><integer>2</integer>")
   expect refusal("A.ufo").contains("only UFO 3")
+  write_plist("A.ufo/metainfo.plist", "")
+  expect refusal("A.ufo") == "A.ufo/metainfo.plist:1: expected a formatVersion"
   Fs.files["photos/cat.png"] = []
   expect refusal("photos") == "photos: has no metainfo.plist, and no .ufo folders"
 }
@@ -178,6 +181,63 @@ test "kerning that can't be read isn't taken for no kerning" {
   expect load(["A.ufo"]) fails io.Error { reason: :not_utf8, .. }
   Fs.files["A.ufo/kerning.plist"] = []
   expect refusal("A.ufo") == "A.ufo/kerning.plist:1: expected <"
+}
+
+test "a link to a file that's gone isn't taken for no groups or no kerning" {
+  write_ufo("A.ufo")
+  name = each("groups.plist", "kerning.plist")
+  file_details.make_symlink("moved.plist", "A.ufo/{name}")
+  expect load(["A.ufo"]) fails io.Error { reason: :missing, .. }
+}
+
+test "damage is refused with its file and line" {
+  (file, entries, message) = each(
+    ("kerning", rule_entry("T", "o", "1") + rule_entry("T", "e", "2"), "T is given twice"),
+    ("kerning", rule_entry("T", "o", "1</real><key>&#111;</key><real>2"), "o is given twice"),
+    ("kerning", rule_entry("T", "o", "1,5"), "expected a number"),
+    (
+      "kerning",
+      rule_entry("T", "public.kern1.o", "1"),
+      "public.kern1.o is a group for the other side of a pair",
+    ),
+    ("kerning", group_entry("T", "o"), "expected <dict>"),
+    ("groups", rule_entry("public.kern1.T", "T", "1"), "expected <array>"),
+    ("groups", group_entry("public.kern1.T", "<b/>"), "expected <string>"),
+    (
+      "groups",
+      group_entry("public.kern2.o", "e") + group_entry("public.kern2.o", "c"),
+      "public.kern2.o is given twice",
+    ),
+    (
+      "groups",
+      group_entry("public.kern2.o", "e") + group_entry("public.kern2.c", "e"),
+      "e is in both @o and @c for the same side",
+    ),
+  )
+  write_ufo("fonts/A.ufo")
+  write_ufo("fonts/B.ufo")
+  write_plist("fonts/B.ufo/{file}.plist", "\n{entries}")
+  expect refusal("fonts") == "fonts/B.ufo/{file}.plist:3: {message}"
+}
+
+test "a file has to hold one property list" {
+  write_ufo("A.ufo")
+  source = each("<plist/>", "<plist><dict/><dict/></plist>", "<html><dict/></html>")
+  Fs.files["A.ufo/kerning.plist"] = copy source.bytes
+  expect refusal("A.ufo") == "A.ufo/kerning.plist:1: expected a <plist> with one value"
+}
+
+test "a file that can't be opened stops the load, whichever it is" {
+  var rng = random.new(1)
+  for name in ["A", "B"] {
+    write_weight(edit rng, "fonts/{name}.ufo", weight_of("@T @o -8", name))
+  }
+
+  expect weight_names(["fonts"]) == ["A", "B"]
+  for path in Fs.files.keys() {
+    Fs.denied = [path]
+    expect load(["fonts"]) fails io.Error { reason: :denied, .. }
+  }
 }
 
 test "a glyph's characters come from its own file" {
