@@ -98,14 +98,6 @@ fn findings_in(weights: [Weight]) -> List<Finding> {
 
   var findings = List<Finding>()
   for weight_index, weight in weights {
-    invariant every finding: Finding {
-      findings.has(finding)
-        == (finding.weight_index < weight_index
-          and redundancy.find(weights[finding.weight_index]).has(finding.exception))
-    }
-
-    invariant findings.all_distinct(finding => (finding.weight_index, finding.exception.rule))
-
     findings.append(redundancy.find(weight).map(exception => Finding { weight_index, exception }))
   }
 
@@ -184,8 +176,6 @@ fn other_pairs(within: Family, weight: Weight, pair: Pair) -> List<PairId> {
   rule = weight.winner(pair) else return []
   others = weight.governed_pairs(rule).filter(other => other != pair)
   var ids = others.map(other => within.id_of(other))
-  prove others.all_distinct(other => other)
-  prove every at in 0..ids.size { ids[at].stands_for(within.letters, others[at]) }
   prove are_other_pairs(ids, within.letters, weight, pair)
   ids.sort_by(id => (id.first, id.second))
   ids

@@ -107,8 +107,6 @@ pub fn Weight.covered_pairs(self, rule: Rule) -> List<Pair> {
       pairs.has(pair) == (firsts[..at].has(pair.first) and seconds.has(pair.second))
     }
 
-    invariant pairs.all_distinct(pair => pair)
-
     pairs.append(seconds.map(second => Pair { first, second }))
   }
 

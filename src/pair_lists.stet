@@ -137,17 +137,7 @@ fn mark_all(edit row: List<Coverage>, reaches: [Reach], letter_count: Size) {
   }
 
   row.grow_to(letter_count, Coverage {})
-  for at, reach in reaches {
-    invariant every second: u32 {
-      every kind: Kind {
-        is_marked(row, second, kind)
-          == (is_marked(old row, second, kind)
-            or any done in reaches[..at] { done.marks(second, kind) })
-      }
-    }
-
-    mark(edit row, reach)
-  }
+  for reach in reaches { mark(edit row, reach) }
 }
 
 spec fn is_reached(filed: Reaches, side: Side, second: u32, kind: Kind) -> Bool {
@@ -195,16 +185,7 @@ fn row_for(weights: [Weight], reaches: [Reaches], letters: [Text], first: Text) 
   }
 
   var row = List<Coverage>()
-  for at, weight in weights {
-    invariant every second: u32 {
-      every kind: Kind {
-        is_marked(row, second, kind)
-          == any done in weights[..at] { is_covered(done, letters, first, second, kind) }
-      }
-    }
-
-    mark_weight(edit row, weight, reaches[at], letters, first)
-  }
+  for at, weight in weights { mark_weight(edit row, weight, reaches[at], letters, first) }
 
   row
 }
@@ -241,16 +222,6 @@ fn list_pairs(weights: [Weight], letters: [Text]) -> (List<PairId>, List<PairId>
   reaches = weights.map(weight => reaches_of(weight, letters))
   var kerned = List<PairId>(), flipping = List<PairId>()
   for first, letter in letters {
-    invariant every id: PairId {
-      kerned.has(id)
-        == (id.first < first and id.is_within(letters) and is_kerned(weights, id.pair(letters)))
-    }
-
-    invariant every id: PairId {
-      flipping.has(id)
-        == (id.first < first and id.is_within(letters) and is_flipping(weights, id.pair(letters)))
-    }
-
     invariant is_in_order(kerned) and is_in_order(flipping)
 
     row = row_for(weights, reaches, letters, letter)

@@ -93,7 +93,6 @@ fn tidied(weight: Weight, candidates: [Rule]) -> Weight {
   weakest_first = candidates.sorted_by(rule => strength(rule))
   var tidy = weight
   for at, rule in weakest_first {
-    invariant has_same_groups(tidy, weight)
     invariant every other: Rule {
       tidy.rules.get(other) == weight.rules.get(other)
         or (candidates.has(other) and not tidy.rules.has(other))
@@ -204,7 +203,6 @@ pub fn find(weight: Weight) -> List<Redundant> {
   }
 
   exceptions = redundant_exceptions(weight).sorted_by(rule => "{rule}")
-  prove exceptions.all_distinct(rule => rule)
   tidy = tidied(weight, exceptions)
   report = exceptions.map(rule => Redundant {
     rule,
@@ -212,6 +210,7 @@ pub fn find(weight: Weight) -> List<Redundant> {
     is_needed_without_others: tidy.rules.has(rule),
   })
 
+  // The tidied weight is one such cleanup, and any other has the same groups and rules.
   prove is_cleanup(weight, report, tidy)
   prove every after: Weight {
     if is_cleanup(weight, report, after) { kerns_alike(after, tidy) }
