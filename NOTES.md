@@ -42,3 +42,5 @@
 - A weight's redundant exceptions are listed by name, and tried for removal from the weakest to the
   strongest. One that's needed once the earlier ones are gone is marked `!`. So of two that stand in
   for each other, the one that wins is kept.
+- A redundant zero is "same as" the rules that would take over, even if some of its pairs would be
+  left with no rule.

@@ -42,15 +42,28 @@ In a list, `@T` is a group, `*` marks a spacing that an exception supplies, and 
 For any groups and rules, once they're loaded:
 - A pair's spacing is that of the most specific rule that covers it, even if that's zero, and is 0
   if there's none. The rules that it overrides are all found, in order.
-- The pairs found for a rule are exactly those for which it wins.
-- An exception is found redundant exactly when removing it leaves every pair in its weight unchanged.
-- The check of one pair says that it flips exactly when one weight tightens it and another loosens it.
+- An opened pair's other pairs are exactly those for which its rule also wins, each once, in the
+  weight that's chosen.
+- With no filter, Pairs has exactly the pairs that have a rule in some weight, and Flips exactly
+  those that one weight tightens and another loosens. Each is there once, in order of name.
+- With no filter, Redundant has an exception exactly when removing it leaves every pair in its weight
+  unchanged, and has it once for that weight.
+- Removing all of a weight's redundant exceptions that have no `!` changes no pair. After that,
+  removing any one that has a `!` would change a pair.
+- The reason given for a redundant exception is true. "Same as" has exactly the rules that would take
+  over its pairs, each once, and they all have its value.
+- A filter never brings anything into Flips or Redundant that doesn't belong there.
+
+The proofs start from the loaded weights, and stop at the lists that are handed to the screen. They
+say that an answer is right if there is one, and don't rule out a crash or running out of memory.
 
 ## What's only tested
-- Collecting all of a family's kerned and flipping pairs, and that the redundant exceptions without
-  a `!` can be removed together. These are compared with a plain model, on generated fonts.
-- Reading UFOs, the filter, spelling a word, the reason given for a redundant exception, and all
-  that's on the screen. The test fonts are made up, and none came from a font editor.
+- Reading UFOs. Generated families are written out, and have to come back with the same groups and
+  rules in each weight, zeros and fractions included. Refusing damaged ones is tested by examples.
+  The test fonts are made up, and none came from a font editor.
+- Which rows a filter keeps. For pairs, that's compared with a plain model on generated families.
+- Spelling a word, what each key does, including which pair Enter opens, and all that's drawn. The
+  count and the rows of an opened pair's other pairs are compared with a plain model.
 
 The program can't change a file: package.stet lets it only read what you name, which is enforced as
 it runs.
