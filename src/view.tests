@@ -203,3 +203,10 @@ test "nine weights with long names can be told apart on a standard screen" {
   expect page.has("SemiCondensed 0 -5 T @o") and page.has("SemiCondensed 8 -5 T @o")
   expect shows(page, "The top two tie") and page.has("T o -5* -5* T @o")
 }
+
+test "what interpolation leaves of a zero isn't shown as seven units" {
+  residue =
+    App.new(Family.new([weight_of("@T v -7.105427357601002e-15, T v -7.105427357601002e-15")]))
+  rows = rows_after("{each(Tab.pairs, Tab.redundant).key}", residue)
+  expect shows(rows, "T v -0.00…") and not shows(rows, "-7.1")
+}
