@@ -1,8 +1,10 @@
 // A table of redundant exceptions, each with the reason why it changes nothing.
 import extra/term_ui as ui
 import ./app { App, Finding }
-import ./pair_table { amount_style, amount_text, muted, warning }
+import ./pair_table { amount_style, fitted_amount, muted, warning }
 import ./redundancy { Reason }
+
+const amount_width = 6
 
 // Returns the selected row.
 pub fn show(state: App, findings: [Finding]) -> Size {
@@ -10,7 +12,7 @@ pub fn show(state: App, findings: [Finding]) -> Size {
     ui.TableColumn { title: "", width: :fixed(1) },
     ui.TableColumn { title: "Weight", width: :at_most(20) },
     ui.TableColumn { title: "Exception" },
-    ui.TableColumn { title: "Value ", width: :fixed(7), align: :right },
+    ui.TableColumn { title: "Value ", width: :fixed(amount_width + 1), align: :right },
     ui.TableColumn { title: "Why it changes nothing" },
   ]
   selected = ui.table_list(
@@ -39,7 +41,11 @@ fn cell(state: App, finding: Finding, column: Size) {
     0 => ui.label(if exception.is_needed_without_others { "!" } else { "" }, style: warning)
     1 => ui.label(weight.name)
     2 => ui.label("{exception.rule}")
-    3 => ui.label("{amount_text(amount)} ", style: amount_style(amount), align: :right)
+    3 => ui.label(
+      "{fitted_amount(amount, amount_width)} ",
+      style: amount_style(amount),
+      align: :right,
+    )
     else => ui.label(describe(exception.reason), style: muted)
   }
 }

@@ -5,14 +5,16 @@ import extra/tui { Style }
 import ./app { App }
 import ./family
 import ./kerning { Pair, Rule, Weight }
-import ./pair_table { amount_style, amount_text, muted, warning }
+import ./pair_table { amount_style, amount_text, fitted_amount, muted, warning }
 
 // What the page needs besides its weights, to show four rules or a few other pairs.
 const reserved_rows = 14
 
+const max_amount_width = 23
+
 const weight_columns = [
   ui.TableColumn { title: "Weight", width: :at_most(24) },
-  ui.TableColumn { title: "Spacing ", width: :at_most(24), align: :right },
+  ui.TableColumn { title: "Spacing ", width: :fit, align: :right },
   ui.TableColumn { title: "Winning rule" },
 ]
 
@@ -49,7 +51,11 @@ fn weight_cell(weight: Weight, pair: Pair, column: Size) {
   amount = weight.spacing(pair)
   match column {
     0 => ui.label(weight.name)
-    1 => ui.label("{amount_text(amount)} ", style: amount_style(amount), align: :right)
+    1 => ui.label(
+      "{fitted_amount(amount, max_amount_width)} ",
+      style: amount_style(amount),
+      align: :right,
+    )
     else => pair_table.winner_label(weight, pair)
   }
 }
