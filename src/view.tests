@@ -233,3 +233,9 @@ test "an amount of any size reads as what it is, in each table" (digits: i32, ex
     expect is_reading_of(cells[0].trim_suffix("*"), amount)
   }
 }
+
+test "a redundant exception's weight isn't mistaken for one whose name starts alike" {
+  weights = ["Light", "Bold"].map(name => weight_of("T o 0", "SemiCondensed Extra{name}"))
+  rows = rows_after("{Tab.redundant.key}", App.new(Family.new(weights)))
+  expect shows(rows, "ExtraLight T o") and shows(rows, "ExtraBold T o")
+}
