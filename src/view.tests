@@ -19,8 +19,8 @@ fn render(edit session: ui.Session, edit state: App) -> tui.Frame {
 }
 
 // Returns the screen's rows after these keys, without borders, and with one space between words.
-fn rows_after(keys: Str, take state: App = two_weights()) -> List<Text> {
-  var session = ui.Session.new((80, 24))
+fn rows_after(keys: Str, take state: App = two_weights(), width: Size = 80) -> List<Text> {
+  var session = ui.Session.new((width, 24))
   session.send_keys(keys, uses_alt: false)
   screen = render(edit session, edit state).text().replace("│", " ").replace("─", " ")
   screen.lines().map(line => line.words().list().join(" "))
@@ -238,4 +238,29 @@ test "a redundant exception's weight isn't mistaken for one whose name starts al
   weights = ["Light", "Bold"].map(name => weight_of("T o 0", "SemiCondensed Extra{name}"))
   rows = rows_after("{Tab.redundant.key}", App.new(Family.new(weights)))
   expect shows(rows, "ExtraLight T o") and shows(rows, "ExtraBold T o")
+}
+
+type NameLength = Int where 0 <= it <= 40
+type ScreenWidth = Int where 60 <= it <= 200
+
+test "weights look different wherever they're named, wherever their names differ" (
+  before: NameLength,
+  after: NameLength,
+  width: ScreenWidth,
+) {
+  names = ["A", "B"].map(middle => "x".repeat(before) + middle + "x".repeat(after))
+  state = App.new(Family.new(names.map(name => weight_of("T o 0", name))))
+
+  pairs = rows_after("", state, width)
+  next_pairs = rows_after(right, state, width)
+  expect pairs[0].ends_with("1/2 →") and next_pairs[0].ends_with("2/2 →")
+
+  // The row is T o, a 0* for each weight that fits, and the rule.
+  last_column = 1 + next_pairs[4].count("0*")
+  expect pairs[3].words().get(2) != next_pairs[3].words().get(last_column)
+
+  redundant = rows_after("{Tab.redundant.key}", state, width)
+  expect redundant[4] != redundant[5]
+  page = rows_after("\r", state, width)
+  expect page[3] != page[4]
 }
