@@ -25,6 +25,8 @@
 - Weights keep the order in which they're named. Those in a folder go by weight class, which is 400
   if a font gives none, and then by file name.
 - A weight is called by its style name, or by its folder if that's missing or shared.
+- In a table, a weight's name gets up to a third of the screen. A longer one is shown by the weight's
+  number and the end of the name, as in `#2…ed ExtraBold`.
 - Each weight has its own groups, with one set for first letters and one for second letters.
 - These are refused, with the file, the line and exit code 1: a letter in two groups for one side, a
   group on the wrong side of a rule, a key that's given twice, and a UFO that isn't version 3.

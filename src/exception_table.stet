@@ -7,10 +7,11 @@ import ./redundancy { Reason }
 const amount_width = 6
 
 // Returns the selected row.
-pub fn show(state: App, findings: [Finding]) -> Size {
+pub fn show(state: App, findings: [Finding], screen_width: Size) -> Size {
+  titles = pair_table.weight_titles(state.family.weights, screen_width)
   columns = [
     ui.TableColumn { title: "", width: :fixed(1) },
-    ui.TableColumn { title: "Weight", width: :at_most(20) },
+    ui.TableColumn { title: "Weight", width: :fit },
     ui.TableColumn { title: "Exception" },
     ui.TableColumn { title: "Value ", width: :fixed(amount_width + 1), align: :right },
     ui.TableColumn { title: "Why it changes nothing" },
@@ -21,7 +22,7 @@ pub fn show(state: App, findings: [Finding]) -> Size {
     findings.size,
     state.selected,
     takes_focus: not state.is_typing,
-    (row, column) => cell(state, findings[row], column),
+    (row, column) => cell(state, titles, findings[row], column),
   )
   if findings.any(finding => finding.exception.is_needed_without_others) {
     ui.label(
@@ -33,13 +34,13 @@ pub fn show(state: App, findings: [Finding]) -> Size {
   selected
 }
 
-fn cell(state: App, finding: Finding, column: Size) {
+fn cell(state: App, weight_titles: [Text], finding: Finding, column: Size) {
   weight = state.family.weights[finding.weight_index]
   exception = finding.exception
   amount = weight.rules[exception.rule]
   match column {
     0 => ui.label(if exception.is_needed_without_others { "!" } else { "" }, style: warning)
-    1 => ui.label(weight.name)
+    1 => ui.label(weight_titles[finding.weight_index])
     2 => ui.label("{exception.rule}")
     3 => ui.label(
       "{fitted_amount(amount, amount_width)} ",

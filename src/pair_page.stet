@@ -13,7 +13,7 @@ const reserved_rows = 14
 const max_amount_width = 23
 
 const weight_columns = [
-  ui.TableColumn { title: "Weight", width: :at_most(24) },
+  ui.TableColumn { title: "Weight", width: :fit },
   ui.TableColumn { title: "Spacing ", width: :fit, align: :right },
   ui.TableColumn { title: "Winning rule" },
 ]
@@ -27,14 +27,15 @@ pub fn show(edit state: App, pair: Pair, width: Size, height: Size) {
   })
 
   ui.separator()
-  weight_table(edit state, pair, max_rows: max(height - reserved_rows, 2))
+  weight_table(edit state, pair, width, max_rows: max(height - reserved_rows, 2))
   rules = state.weight().rules_for(pair)
   ui.panel("Rules in {state.weight().name}", () => rule_list(state.weight(), rules))
   if rules.first() is some(winner) { other_pairs(edit state, winner, width) }
 }
 
-fn weight_table(edit state: App, pair: Pair, max_rows: Size) {
+fn weight_table(edit state: App, pair: Pair, screen_width: Size, max_rows: Size) {
   weights = state.family.weights
+  titles = pair_table.weight_titles(weights, screen_width)
   height: ui.Length = :fixed(1 + min(weights.size, max_rows))
   chosen = ui.table_list(
     "weights",
@@ -42,15 +43,15 @@ fn weight_table(edit state: App, pair: Pair, max_rows: Size) {
     weights.size,
     state.weight_index,
     height: height,
-    (row, column) => weight_cell(weights[row], pair, column),
+    (row, column) => weight_cell(weights[row], titles[row], pair, column),
   )
   state.choose_weight(chosen)
 }
 
-fn weight_cell(weight: Weight, pair: Pair, column: Size) {
+fn weight_cell(weight: Weight, title: Str, pair: Pair, column: Size) {
   amount = weight.spacing(pair)
   match column {
-    0 => ui.label(weight.name)
+    0 => ui.label(title)
     1 => ui.label(
       "{fitted_amount(amount, max_amount_width)} ",
       style: amount_style(amount),

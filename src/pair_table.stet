@@ -1,4 +1,4 @@
-// A table of pairs with their spacing in each weight, and the way that an amount is shown.
+// A table of pairs with their spacing in each weight, and how amounts and weights are shown.
 import unicode
 import extra/term_ui as ui
 import extra/tui { Style }
@@ -12,7 +12,6 @@ pub const warning = Style { color: :magenta, bold: true }
 const max_name_width = 28
 const min_rule_width = 18
 const min_weight_width = 7
-const max_weight_width = 28
 const column_gap = 1
 
 pub fn amount_text(amount: Amount) -> Text {
@@ -39,20 +38,33 @@ pub fn amount_style(amount: Amount) -> Style {
   Style { color: if amount < 0.0 { :cyan } else if amount > 0.0 { :yellow } else { :usual } }
 }
 
+// Returns what a table calls each weight. A name that's cut could look like another, so it gets the
+// weight's number, and keeps its end, where names differ most.
+pub fn weight_titles(weights: [Weight], screen_width: Size) -> List<Text> {
+  max_width = screen_width / 3
+  List.filled_by(weights.size, at => {
+    name = weights[at].name
+    if unicode.display_width(name) <= max_width { return name }
+    number = "#{at + 1}"
+    number + unicode.truncate_start(name, max_width - number.size)
+  })
+}
+
 // Returns the selected row. If the weights don't all fit, it shows those around the chosen one.
 pub fn show(name: Str, state: App, pairs: [PairId], selected: Size, screen_width: Size) -> Size {
   weights = state.family.weights
   name_width = min(screen_width / 6, max_name_width)
-  longest_title = weights.map(weight => unicode.display_width(weight.name)).max() else 0
-  weight_width = (longest_title + 1).clamp(min_weight_width, max_weight_width)
+  names = weight_titles(weights, screen_width)
+  longest_name = names.map(title => unicode.display_width(title)).max() else 0
+  weight_width = max(longest_name + 1, min_weight_width)
   room = screen_width - 2 * (name_width + column_gap) - min_rule_width
   count = (room / (weight_width + column_gap)).clamp(1, weights.size)
   start = (state.weight_index - count / 2).clamp(0, weights.size - count)
   shown = weights[start..start + count]
 
   // The space lines a title up with the digits below it, which are followed by a mark.
-  titles = shown.map(weight => "{weight.name} ")
-  rule_title = "{state.weight().name} rule"
+  titles = names[start..start + count].map(title => "{title} ")
+  rule_title = "{names[state.weight_index]} rule"
   var columns =
     ["First", "Second"].map(title => ui.TableColumn { title, width: :fixed(name_width) })
   for title in titles {

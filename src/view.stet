@@ -41,7 +41,6 @@ pub fn show(edit state: App) {
 fn lists(edit state: App, width: Size) {
   ui.row(gap: 1, () => {
     for tab in Tab.all { tab_label(edit state, tab) }
-    ui.spacer()
 
     // The redundant exceptions of every weight are listed together.
     if state.tab is not :redundant { weight_label(state) }
@@ -62,7 +61,7 @@ fn lists(edit state: App, width: Size) {
   state.selected = match state.rows.value {
     :pairs([]) | :exceptions([]) => return ui.text(why_empty(state), style: muted)
     :pairs(pairs) => pair_table.show("pairs", state, pairs, state.selected, width)
-    :exceptions(findings) => exception_table.show(state, findings)
+    :exceptions(findings) => exception_table.show(state, findings, width)
   }
 
   if state.selected_pair() is not none and ui.is_pressed(:enter, help: "open") {
@@ -93,7 +92,8 @@ fn tab_label(edit state: App, tab: Tab) {
 }
 
 fn weight_label(state: App) {
-  ui.label("← {state.weight().name} {state.weight_index + 1}/{state.family.weights.size} →")
+  ui.label("← {state.weight().name}", align: :right, width: :fill)
+  ui.label("{state.weight_index + 1}/{state.family.weights.size} →")
 }
 
 // Returns the text, as the designer has left it.
