@@ -150,6 +150,12 @@ test "weights that share a style name are told apart" {
   expect weight_names(["old", "new"]) == ["old/A.ufo", "new/A.ufo", "B"]
 }
 
+test "a weight that's called by its folder doesn't take another's style name" {
+  write_ufo("fonts/A.ufo", info("Bold", 400))
+  write_ufo("fonts/Bold.ufo")
+  expect weight_names(["fonts"]) == ["fonts/A.ufo", "fonts/Bold.ufo"]
+}
+
 test "a letter in two groups for one side is refused" {
   write_ufo("A.ufo")
   write_plist(
