@@ -156,6 +156,15 @@ test "a weight that's called by its folder doesn't take another's style name" {
   expect weight_names(["fonts"]) == ["fonts/A.ufo", "fonts/Bold.ufo"]
 }
 
+test "no two fonts get names that look the same, whatever their styles are" {
+  folders: List<Path> = ["A.ufo", "B", each("old/A.ufo", "old/C.ufo")]
+  for folder in folders {
+    write_ufo(folder.display(), info(each("", "A", "A ", "B", "A.ufo"), 400))
+  }
+
+  expect Set.of(weight_names(folders).map(name => copy name.trim())).size == folders.size
+}
+
 test "a letter in two groups for one side is refused" {
   write_ufo("A.ufo")
   write_plist(
