@@ -24,7 +24,8 @@
 ## Other rules
 - Weights keep the order in which they're named. Those in a folder go by weight class, which is 400
   if a font gives none, and then by file name.
-- A weight is called by its style name, or by its folder if that's missing or shared.
+- A weight is called by its style name, or by its folder if that's missing or shared. If two would
+  still have the same name, every weight is called by its path.
 - In a table, a weight's name gets up to a third of the screen. A longer one is shown by the weight's
   number and the end of the name, as in `#2…ed ExtraBold`.
 - Each weight has its own groups, with one set for first letters and one for second letters.

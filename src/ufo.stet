@@ -24,8 +24,9 @@ pub fn load(sources: [Path]) -> Family {
   for source in sources { fonts.append(find_fonts(source)) }
 
   var weights = List<Weight>(), drawn = Map<Text, Glyph>()
-  for font in fonts {
-    var weight = Weight { name: font.title(fonts) }
+  names = titles(fonts)
+  for at, font in fonts {
+    var weight = Weight { name: names[at] }
     read_plist("{font.folder}/groups.plist", top => add_groups(edit weight, top))
     read_plist("{font.folder}/kerning.plist", top => add_rules(edit weight, top))
     add_glyphs(edit drawn, "{font.folder}/glyphs")
@@ -68,7 +69,7 @@ fn read_font(folder: Path) -> Font {
 
   var font = Font { folder }
   read_plist("{folder}/fontinfo.plist", info => {
-    if plist.lookup(info, "styleName") is some(name) { font.style_name = plist.string(name) }
+    if plist.lookup(info, "styleName") is some(name) { font.style_name = plist.string(name).trim() }
     if plist.lookup(info, "openTypeOS2WeightClass") is some(class) {
       font.weight_class = plist.number(class)
     }
@@ -82,10 +83,16 @@ fn Font.folder_name(self) -> Text {
   name.bytes.utf8_lossy().trim_suffix(".ufo")
 }
 
-// Returns the shortest name that tells this font from the others.
-fn Font.title(self, fonts: [Font]) -> Text {
+// One font's style name may be another's folder name, and then only their paths tell them apart.
+fn titles(fonts: [Font]) -> List<Text> {
+  short = fonts.map(font => font.short_title(fonts))
+  if Set.of(short).size == fonts.size { short } else { fonts.map(font => font.folder.display()) }
+}
+
+// Returns the style's name, or else the folder's, if that isn't shared.
+fn Font.short_title(self, fonts: [Font]) -> Text {
   if @style_name is some(name)
-      and not name.is_blank()
+      and not name.is_empty()
       and fonts.count(font => font.style_name == name) == 1 {
     return name
   }
