@@ -2,6 +2,7 @@ import file_details
 import random { Rng }
 import system { FakeDisk }
 import ./fixtures { pair_of, rule_of, weight_of, wide_weights }
+import ./words
 
 with Fs, Disk, FileInfo, FileControl = FakeDisk.new()
 
@@ -263,4 +264,30 @@ test "a glyph's characters come from its own file" {
   glif = `<glyph name="Te-cy"><unicode hex="0422"/><unicode hex="0442"/><outline/></glyph>`
   Fs.files["A.ufo/glyphs/T_e-cy.glif"] = copy glif.bytes
   expect load(["A.ufo"]).letter_by_char.keys() == ['\u{422}', '\u{442}']
+}
+
+fn write_glyphs(folder: Str, glyphs: [Glyph]) {
+  write_ufo(folder)
+  entries = glyphs.map(glyph => "<key>{glyph.name}</key><string>{glyph.name}.glif</string>")
+  write_plist("{folder}/glyphs/contents.plist", entries.join(""))
+  for glyph in glyphs {
+    values = glyph.chars.map(char => "<unicode hex='{Int(char).hex(4)}'/>").join("")
+    Fs.files["{folder}/glyphs/{glyph.name}.glif"] = "<glyph>{values}</glyph>".into_bytes()
+  }
+}
+
+// Returns the letter that a designer gets by typing this character.
+fn typed_letter(within: Family, char: Char) -> Text? {
+  words.pairs(within, "{char}{char}").first().map(id => within.pair(id).first)
+}
+
+test "a letter can be typed though only a later weight gives it a Unicode value" {
+  write_glyphs("fonts/A.ufo", [Glyph { name: "Te-cy" }])
+  write_glyphs("fonts/B.ufo", [Glyph { name: "Te-cy", chars: ['\u{422}'] }])
+  expect typed_letter(load(["fonts"]), '\u{422}') == "Te-cy"
+}
+
+test "a letter that shares its Unicode value doesn't go by its name" {
+  write_glyphs("A.ufo", ["Alpha", "A"].map(name => Glyph { name, chars: ['\u{391}'] }))
+  expect typed_letter(load(["A.ufo"]), 'A') is none
 }
