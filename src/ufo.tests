@@ -291,3 +291,24 @@ test "a letter that shares its Unicode value doesn't go by its name" {
   write_glyphs("A.ufo", ["Alpha", "A"].map(name => Glyph { name, chars: ['\u{391}'] }))
   expect typed_letter(load(["A.ufo"]), 'A') is none
 }
+
+test "each Unicode value counts, whichever weight gives it and whichever letters share it" {
+  var drawn = List<Glyph>()
+  for name in ["a", "b", "a", "b"] {
+    drawn.push(Glyph { name, chars: each("", "a", "b", "ba").char_list() })
+  }
+
+  write_glyphs("fonts/A.ufo", drawn[..2])
+  write_glyphs("fonts/B.ufo", drawn[2..])
+  loaded = load(["fonts"])
+  for char in ['a', 'b'] {
+    found = typed_letter(loaded, char)
+    if drawn.first_where(glyph => glyph.chars.has(char)) is some(first) {
+      expect found == first.name
+    } else if drawn.any(glyph => glyph.name == "{char}" and glyph.chars.size > 0) {
+      expect found is none
+    } else {
+      expect found == "{char}"
+    }
+  }
+}
