@@ -37,9 +37,10 @@
 - A rule may name a group that isn't defined. It covers no pair.
 - The family's letters are all that any weight draws, groups or kerns. A weight's rules apply to a
   letter whether or not that weight draws it.
-- A typed character is the first letter that has its Unicode value. Failing that, it's a letter that
-  has no value and the usual name, such as comma, adieresis or uni042F. Failing that, it's reported,
-  and makes no pairs. A word is read in the order typed, with no ligatures or alternates.
+- A typed character is the first letter that has its Unicode value, in any weight. Failing that,
+  it's a letter that has no value and the usual name, such as comma, adieresis or uni042F. Failing
+  that, it's reported, and makes no pairs.
+- A word is read in the order typed, with no ligatures or alternates.
 - An amount that's too long for its column loses decimal places, and ends in `…`. If even its whole
   part doesn't fit, it's shown as `####`. An opened pair has it in full.
 - The filter is case-sensitive, and applies to every list but the word's. An exception matches by its

@@ -28,7 +28,7 @@ fn PairId.pair(self, letters: [Text]) -> Pair {
   Pair { first: letters[@first], second: letters[@second] }
 }
 
-// A letter that a font has drawn, and the characters that it stands for.
+// A letter that a weight has drawn, and the characters that it stands for there.
 pub data Glyph { name: Text, chars: List<Char> = [] }
 
 // The lists of letters and pairs are sorted by name.
@@ -36,6 +36,8 @@ pub type Family {
   pub readonly weights: List<Weight>,
   pub readonly letters: List<Text>,
   pub readonly letter_by_char: Map<Char, Text>,
+  // The letters that have a Unicode value in some weight, even one that an earlier letter has too.
+  pub readonly encoded: Set<Text>,
   // The pairs that have a rule in some weight.
   pub readonly kerned: List<PairId>,
   pub readonly flipping: List<PairId>,
@@ -101,9 +103,10 @@ pub fn Family.new(take weights: List<Weight>, drawn: [Glyph] = []) -> Family {
     }
   }
 
+  encoded = Set.of(drawn.filter(glyph => glyph.chars.size > 0).map(glyph => glyph.name))
   letters = list_letters(weights, drawn)
   (kerned, flipping) = list_pairs(weights, letters)
-  Family { weights, letters, letter_by_char, kerned, flipping }
+  Family { weights, letters, letter_by_char, encoded, kerned, flipping }
 }
 
 // The family's letters are `drawn`, along with any others that a group or a rule names.

@@ -23,7 +23,7 @@ pub fn load(sources: [Path]) -> Family {
   var fonts = List<Font>()
   for source in sources { fonts.append(find_fonts(source)) }
 
-  var weights = List<Weight>(), drawn = Map<Text, Glyph>()
+  var weights = List<Weight>(), drawn = List<Glyph>()
   names = titles(fonts)
   for at, font in fonts {
     var weight = Weight { name: names[at] }
@@ -33,7 +33,7 @@ pub fn load(sources: [Path]) -> Family {
     weights.push(weight)
   }
 
-  Family.new(weights, drawn.values())
+  Family.new(weights, drawn)
 }
 
 fn is_ufo_name(name: Str) -> Bool {
@@ -120,16 +120,15 @@ fn read_plist(path: Path, handle: fn(Element) fails xml_tree.Invalid) {
   }
 }
 
-// Each glyph has a file of its own, which is only read from the first weight that has it.
-fn add_glyphs(edit drawn: Map<Text, Glyph>, folder: Path) {
+// Each glyph has a file of its own.
+fn add_glyphs(edit drawn: List<Glyph>, folder: Path) {
   var files = Map<Text, Text>()
   read_plist("{folder}/contents.plist", top => {
     for entry in plist.dict(top) { files[entry.key] = plist.string(entry.value) }
   })
 
   for name, file in files {
-    if drawn.has(name) { continue }
-    read_xml("{folder}/{file}", root => drawn[name] = Glyph { name, chars: chars_of(root) })
+    read_xml("{folder}/{file}", root => drawn.push(Glyph { name, chars: chars_of(root) }))
   }
 }
 

@@ -35,10 +35,7 @@ fn chars_of(word: Str) -> List<Char> {
 fn letter_for(within: Family, char: Char) -> u32? {
   if within.letter_by_char.get(char) is some(name) { return within.position(name) }
   for name in usual_names(char) {
-    if within.position(name) is some(found)
-        and within.letter_by_char.all((_, other) => other != name) {
-      return found
-    }
+    if within.position(name) is some(found) and not within.encoded.has(name) { return found }
   }
 
   none
