@@ -35,3 +35,12 @@ test "a missing letter doesn't make a pair of its neighbors" {
   expect spelled(named("T o"), "TßoßTo") == "T o"
   expect missing_chars(named("T o"), "TßoßTo") == ['ß']
 }
+
+test "a letter isn't split in two because a vowel sign follows it" {
+  // Bengali yya, which Unicode normalizes to ya and a nukta.
+  expect spelled(named("uni09DF uni09BE uni09AF uni09BC"), "\u{9df}\u{9be}") == "uni09DF uni09BE"
+}
+
+test "a letter and an accent aren't joined into one that the family lacks" {
+  expect spelled(named("T a uni0301"), "Ta\u{301}") == "T a, a uni0301"
+}
