@@ -44,3 +44,15 @@ test "a letter isn't split in two because a vowel sign follows it" {
 test "a letter and an accent aren't joined into one that the family lacks" {
   expect spelled(named("T a uni0301"), "Ta\u{301}") == "T a, a uni0301"
 }
+
+test "a family that has just a word's characters spells it as it was typed" (choices: List<u8>) {
+  // Normalizing would join, split, replace or reorder some of these. None join into another of
+  // them.
+  chars = "aé\u{301}\u{323}\u{344}\u{2126}\u{9df}\u{9be}\u{fb2a}\u{5b8}\u{1100}\u{1161}".char_list()
+  typed = choices.first_items(8).map(choice => chars[choice % chars.size])
+  letters = Family.new([], typed.map(char => Glyph { name: "{char}", chars: [char] }))
+  word = typed.map(char => "{char}").join("")
+  expect missing_chars(letters, word).is_empty()
+  expect spelled(letters, word)
+    == List.filled_by(max(typed.size - 1, 0), at => "{typed[at]} {typed[at + 1]}").join(", ")
+}
