@@ -40,7 +40,8 @@
 - A typed character is the first letter that has its Unicode value, in any weight. Failing that,
   it's a letter that has no value and the usual name, such as comma, adieresis or uni042F. Failing
   that, it's reported, and makes no pairs.
-- A word is read in the order typed, with no ligatures or alternates.
+- A word is read in the order typed, with no ligatures or alternates. A combining accent joins its
+  letter, unless the family only has the two apart.
 - An amount that's too long for its column loses decimal places, and ends in `…`. If even its whole
   part doesn't fit, it's shown as `####`. An opened pair has it in full.
 - The filter is case-sensitive, and applies to every list but the word's. An exception matches by its

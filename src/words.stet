@@ -5,7 +5,7 @@ import ./family { Family, PairId }
 // Returns each pair of neighbors. A character that has no letter still keeps its neighbors apart.
 pub fn pairs(within: Family, word: Str) -> List<PairId> {
   var found = List<PairId>(), previous: u32? = none
-  for char in chars_of(word) {
+  for char in chars_of(within, word) {
     current = letter_for(within, char)
     if (previous, current) is (some(first), some(second)) { found.push(PairId { first, second }) }
     previous = current
@@ -15,20 +15,27 @@ pub fn pairs(within: Family, word: Str) -> List<PairId> {
 }
 
 pub fn missing_chars(within: Family, word: Str) -> List<Char> {
-  Set.of(chars_of(word).filter(char => letter_for(within, char) is none)).keys()
+  Set.of(chars_of(within, word).filter(char => letter_for(within, char) is none)).keys()
 }
 
-// Joins accents to their letters. A lone character is left as it is, since composing would turn
-// some into others, such as the ohm sign into omega.
-fn chars_of(word: Str) -> List<Char> {
+fn chars_of(within: Family, word: Str) -> List<Char> {
   var chars = List<Char>()
-  for cluster in unicode.graphemes(word) {
-    chars.append(
-      if cluster.char_count() == 1 { cluster.char_list() } else { unicode.nfc(cluster).char_list() }
-    )
-  }
-
+  for cluster in unicode.graphemes(word) { chars.append(join_accents(within, cluster)) }
   chars
+}
+
+// Joins accents to their letter, unless the family only has them apart.
+fn join_accents(within: Family, cluster: Str) -> List<Char> {
+  typed = cluster.char_list()
+  joined = unicode.nfc(cluster).char_list()
+
+  // Normalizing also splits some letters and replaces others, such as the ohm sign by omega.
+  if joined.size >= typed.size { return typed }
+  if has_letters(within, typed) and not has_letters(within, joined) { typed } else { joined }
+}
+
+fn has_letters(within: Family, chars: [Char]) -> Bool {
+  chars.all(char => letter_for(within, char) is not none)
 }
 
 // The font's own Unicode values decide. A letter that has none goes by its name.
