@@ -312,3 +312,9 @@ test "each Unicode value counts, whichever weight gives it and whichever letters
     }
   }
 }
+
+test "a link to a glyphs folder that's gone isn't taken for no glyphs" {
+  write_ufo("A.ufo")
+  file_details.make_symlink("moved", "A.ufo/glyphs")
+  expect load(["A.ufo"]) fails io.Error { reason: :missing, .. }
+}
