@@ -318,3 +318,25 @@ test "a link to a glyphs folder that's gone isn't taken for no glyphs" {
   file_details.make_symlink("moved", "A.ufo/glyphs")
   expect load(["A.ufo"]) fails io.Error { reason: :missing, .. }
 }
+
+test "glyphs that are damaged in any part are refused, and the message says where" {
+  write_glyphs("A.ufo", [Glyph { name: "a", chars: ['a'] }])
+  (contents, glif) = ("A.ufo/glyphs/contents.plist", "A.ufo/glyphs/a.glif")
+  match each(0..3) {
+    0 => _ = Fs.files.swap_remove(each(contents, glif))
+    1 => Fs.files[each(contents, glif)] = copy each("", "<html/>", "<plist><array/></plist>").bytes
+    else => write_plist(contents, "<key>a</key><string>{each("", ".", "..", "../a.glif")}</string>")
+  }
+
+  _ = load(["A.ufo"]) catch e {
+    message = match e {
+      io.Error(problem) => problem.unquoted()
+      Unusable(problem) => problem.message
+    }
+
+    expect message.starts_with("A.ufo/glyphs/")
+    return
+  }
+
+  panic("it was accepted")
+}
