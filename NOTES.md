@@ -33,6 +33,8 @@
   group on the wrong side of a rule, a key that's given twice, and a UFO that isn't version 3.
 - A UFO with no groups.plist or kerning.plist has no groups or no rules. If the file is there and
   can't be read, or is a link to one that's gone, that's refused with exit code 1.
+- A UFO needs no glyphs folder. If it has one, its contents.plist and each glyph that's listed there
+  have to be readable, or it's refused.
 - Slips whose meaning is clear are accepted: a fraction in an `<integer>`, and an empty name.
 - A rule may name a group that isn't defined. It covers no pair.
 - The family's letters are all that any weight draws, groups or kerns. A weight's rules apply to a

@@ -120,19 +120,26 @@ fn read_plist(path: Path, handle: fn(Element) fails xml_tree.Invalid) {
   }
 }
 
-// Each glyph has a file of its own.
+// Each glyph has a file of its own, which contents.plist names.
 fn add_glyphs(edit drawn: List<Glyph>, folder: Path) {
-  var files = Map<Text, Text>()
-  read_plist("{folder}/contents.plist", top => {
-    for entry in plist.dict(top) { files[entry.key] = plist.string(entry.value) }
+  if not io.exists(folder) { return }
+
+  var files = Map<Text, Path>()
+  read_xml("{folder}/contents.plist", root => {
+    for entry in plist.dict(plist.top(root)) {
+      file: Path = "{folder}/{plist.string(entry.value)}"
+      if not file.is_valid() { fail entry.value.invalid("expected the name of a file") }
+      files[entry.key] = file
+    }
   })
 
   for name, file in files {
-    read_xml("{folder}/{file}", root => drawn.push(Glyph { name, chars: chars_of(root) }))
+    read_xml(file, root => drawn.push(Glyph { name, chars: chars_of(root) }))
   }
 }
 
 fn chars_of(glyph: Element) -> List<Char> {
+  if glyph.name != "glyph" { fail glyph.invalid("expected <glyph>") }
   glyph.children.filter(child => child.name == "unicode").map(child => {
     digits = child.attribute("hex") else fail child.invalid("expected a hex attribute")
     xml_tree.char_from_digits(digits, 16) else fail child.invalid("{digits} isn't a character")
