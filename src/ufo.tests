@@ -340,3 +340,9 @@ test "glyphs that are damaged in any part are refused, and the message says wher
 
   panic("it was accepted")
 }
+
+test "an empty entry in a group isn't taken for a letter" {
+  write_ufo("A.ufo")
+  write_plist("A.ufo/groups.plist", group_entry("public.kern2.v", ""))
+  expect refusal("A.ufo") == "A.ufo/groups.plist:2: a name is blank"
+}
