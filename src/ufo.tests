@@ -346,3 +346,17 @@ test "an empty entry in a group isn't taken for a letter" {
   write_plist("A.ufo/groups.plist", group_entry("public.kern2.v", ""))
   expect refusal("A.ufo") == "A.ufo/groups.plist:2: a name is blank"
 }
+
+test "a blank name is refused, wherever a letter or a group is named" {
+  blank = each("", " ", "\t")
+  (file, entries) = each(
+    ("groups", group_entry("public.kern{each(1, 2)}.T", blank)),
+    ("groups", group_entry("public.kern{each(1, 2)}.{blank}", "T")),
+    ("kerning", rule_entry(each("", "public.kern1.") + blank, "o", "1")),
+    ("kerning", rule_entry("T", each("", "public.kern2.") + blank, "1")),
+    ("glyphs/contents", "<key>{blank}</key><string>T.glif</string>"),
+  )
+  write_glyphs("A.ufo", [Glyph { name: "T" }])
+  write_plist("A.ufo/{file}.plist", entries)
+  expect refusal("A.ufo") == "A.ufo/{file}.plist:2: a name is blank"
+}
