@@ -30,12 +30,13 @@
   number and the end of the name, as in `#2…ed ExtraBold`.
 - Each weight has its own groups, with one set for first letters and one for second letters.
 - These are refused, with the file, the line and exit code 1: a letter in two groups for one side, a
-  group on the wrong side of a rule, a key that's given twice, and a UFO that isn't version 3.
+  group on the wrong side of a rule, a key that's given twice, a letter or group with a blank name,
+  and a UFO that isn't version 3.
 - A UFO with no groups.plist or kerning.plist has no groups or no rules. If the file is there and
   can't be read, or is a link to one that's gone, that's refused with exit code 1.
 - A UFO needs no glyphs folder. If it has one, its contents.plist and each glyph that's listed there
   have to be readable, or it's refused.
-- Slips whose meaning is clear are accepted: a fraction in an `<integer>`, and an empty name.
+- A fraction in an `<integer>` is accepted.
 - A rule may name a group that isn't defined. It covers no pair.
 - The family's letters are all that any weight draws, groups or kerns. A weight's rules apply to a
   letter whether or not that weight draws it.

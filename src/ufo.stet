@@ -127,6 +127,7 @@ fn add_glyphs(edit drawn: List<Glyph>, folder: Path) {
   var files = Map<Text, Path>()
   read_xml("{folder}/contents.plist", root => {
     for entry in plist.dict(plist.top(root)) {
+      check_name(entry.key, entry.value)
       file: Path = "{folder}/{plist.string(entry.value)}"
       if not file.is_valid() { fail entry.value.invalid("expected the name of a file") }
       files[entry.key] = file
@@ -158,8 +159,10 @@ fn add_groups(edit weight: Weight, top: Element) {
 }
 
 fn add_members(edit side_groups: Groups, group: Str, members: Element) {
+  check_name(group, members)
   for member in plist.array(members) {
     letter = plist.string(member)
+    check_name(letter, member)
     side_groups.add(group, letter) catch other {
       fail member.invalid("{letter} is in both @{other.group} and @{group} for the same side")
     }
@@ -181,5 +184,10 @@ fn read_side(entry: plist.Entry, prefix: Str, wrong_prefix: Str) -> Side {
     fail entry.value.invalid("{entry.key} is a group for the other side of a pair")
   }
 
+  check_name(entry.key.trim_prefix(prefix), entry.value)
   if entry.key.strip_prefix(prefix) is some(group) { :group(group) } else { :letter(entry.key) }
+}
+
+fn check_name(name: Str, place: Element) {
+  if name.is_blank() { fail place.invalid("a name is blank") }
 }
