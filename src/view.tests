@@ -151,6 +151,13 @@ test "exceptions that can't both be removed come with a warning" {
   expect rows.has("! Regular T v -50 same as T @v") and shows(rows, "! Keep this one")
 }
 
+test "an exception that would take effect once two others are gone comes with a warning" {
+  stack = weight_of("@T @v -50, @T v -70, T @v -50, T v -50, Tcaron v 1")
+  rows = rows_after("{Tab.redundant.key}", App.new(Family.new([stack])))
+  expect rows.has("^ Regular @T v -70 overridden for every pair")
+  expect rows.has("Regular T v -50 same as T @v") and shows(rows, "^ Remove this one first")
+}
+
 test "a reason names each rule that would take over, or says that none would" {
   light = weight_of("T @o -8, @T o -8, @T e -8, @T c -8, r v 0", "Light")
   expect rows_after("{Tab.redundant.key}", App.new(Family.new([light])))[4..7]
