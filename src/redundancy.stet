@@ -178,6 +178,15 @@ pub spec fn is_cleanup(before: Weight, found: [Redundant], after: Weight) -> Boo
   }
 }
 
+// True if `after` is what's left when a designer removes any of the unmarked exceptions.
+pub spec fn is_partial_cleanup(before: Weight, found: [Redundant], after: Weight) -> Bool {
+  has_same_groups(after, before) and every rule: Rule {
+    after.rules.get(rule) == before.rules.get(rule)
+      or (not after.rules.has(rule)
+        and found.any(one => one.rule == rule and not one.is_needed_without_others))
+  }
+}
+
 // Returns the weight's redundant exceptions, sorted by name.
 pub fn find(weight: Weight) -> List<Redundant> {
   claim every rule: Rule {
@@ -199,6 +208,13 @@ pub fn find(weight: Weight) -> List<Redundant> {
       every found in result {
         if found.is_needed_without_others { not changes_nothing(after, found.rule) }
       }
+    }
+  }
+
+  // A designer who heeds the marks changes no pair, wherever they stop.
+  claim every after: Weight {
+    if is_partial_cleanup(weight, result, after) {
+      every pair: Pair { after.spacing(pair) == weight.spacing(pair) }
     }
   }
 
