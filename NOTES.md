@@ -16,7 +16,7 @@
    then two groups.
 2. A zero that I wrote is a rule, and overrides others as any value would.
 3. If I delete an exception that's called redundant, no pair's spacing changes. Every such exception
-   is listed, and I'm told which ones can't all go together.
+   is listed, and I'm told which ones can't all go together, and which have to go first.
 4. A pair is listed as flipping exactly when one weight tightens it and another loosens it.
 5. The pairs that a rule is said to govern are exactly those for which it wins.
 6. My font's files are never changed, and kerning that's damaged or ambiguous is refused.
@@ -51,6 +51,7 @@
   letters, its group's letters, or its group's name with the @.
 - A weight's redundant exceptions are listed by name, and tried for removal from the weakest to the
   strongest. One that's needed once the earlier ones are gone is marked `!`. So of two that stand in
-  for each other, the one that wins is kept.
+  for each other, the one that wins is kept. One that would take effect if it alone were left with
+  those is marked `^`, to be removed first.
 - A redundant zero is "same as" the rules that would take over, even if some of its pairs would be
   left with no rule.

@@ -37,6 +37,8 @@ Each weight is a UFO 3 folder, as font editors save or export. In the sample, pr
 | `?`, `q` | Help, and quit |
 
 In a list, `@T` is a group, `*` marks a spacing that an exception supplies, and `·` means no rule.
+Any one redundant exception can be removed. To remove several, keep those marked `!`, and begin with
+those marked `^`.
 
 ## What's proved
 For any groups and rules, once they're loaded:
@@ -50,6 +52,7 @@ For any groups and rules, once they're loaded:
   unchanged, and has it once for that weight.
 - Removing all of a weight's redundant exceptions that have no `!` changes no pair. After that,
   removing any one that has a `!` would change a pair.
+- Nor does it change a pair to remove those that have a `^`, and then only some of the unmarked ones.
 - The reason given for a redundant exception is true. "Same as" has exactly the rules that would take
   over its pairs, each once, and they all have its value.
 - A filter never brings anything into Flips or Redundant that doesn't belong there.
@@ -62,6 +65,7 @@ say that an answer is right if there is one, and don't rule out a crash or runni
   rules in each weight, zeros and fractions included. Refusing damaged ones is tested by examples.
   The test fonts are made up, and none came from a font editor.
 - Which rows a filter keeps. For pairs, that's compared with a plain model on generated families.
+- That a `^` is only given where it's needed.
 - Spelling a word, what each key does, including which pair Enter opens, and all that's drawn. The
   count and the rows of an opened pair's other pairs are compared with a plain model.
 

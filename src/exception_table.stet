@@ -2,7 +2,7 @@
 import extra/term_ui as ui
 import ./app { App, Finding }
 import ./pair_table { amount_style, fitted_amount, muted, warning }
-import ./redundancy { Reason }
+import ./redundancy { Reason, Redundant }
 
 const amount_width = 6
 
@@ -31,6 +31,13 @@ pub fn show(state: App, findings: [Finding], screen_width: Size) -> Size {
     )
   }
 
+  if findings.any(finding => finding.exception.must_go_first) {
+    ui.label(
+      "^ Remove this one first, or removing others could put it into effect.",
+      style: warning,
+    )
+  }
+
   selected
 }
 
@@ -39,7 +46,7 @@ fn cell(state: App, weight_titles: [Text], finding: Finding, column: Size) {
   exception = finding.exception
   amount = weight.rules[exception.rule]
   match column {
-    0 => ui.label(if exception.is_needed_without_others { "!" } else { "" }, style: warning)
+    0 => ui.label(mark(exception), style: warning)
     1 => ui.label(weight_titles[finding.weight_index])
     2 => ui.label("{exception.rule}")
     3 => ui.label(
@@ -49,6 +56,10 @@ fn cell(state: App, weight_titles: [Text], finding: Finding, column: Size) {
     )
     else => ui.label(describe(exception.reason), style: muted)
   }
+}
+
+fn mark(exception: Redundant) -> Str {
+  if exception.is_needed_without_others { "!" } else if exception.must_go_first { "^" } else { "" }
 }
 
 fn describe(reason: Reason) -> Text {

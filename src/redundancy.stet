@@ -7,6 +7,8 @@ pub data Redundant {
   // Two exceptions can each be redundant only because of the other. This marks the ones to keep if
   // the rest of the weight's redundant exceptions are removed.
   is_needed_without_others: Bool,
+  // This marks one that would take effect if it were left, and the unmarked ones were removed.
+  must_go_first: Bool,
 }
 
 pub type Reason =
@@ -131,6 +133,24 @@ fn strength(rule: Rule) -> Int {
   (if rule.first is :letter(_) { 2 } else { 0 }) + (if rule.second is :letter(_) { 1 } else { 0 })
 }
 
+// True if adding this rule would change a pair. It's false for one that the weight already has.
+fn would_take_effect(weight: Weight, rule: Rule, amount: Amount) -> Bool {
+  claim result == not is_idle(weight, rule, amount)
+
+  weight.covered_pairs(rule).any(pair => {
+    amount != weight.spacing(pair)
+      and weight.rules_for(pair).all(kept => strength(kept) < strength(rule))
+  })
+}
+
+spec fn is_idle(weight: Weight, rule: Rule, amount: Amount) -> Bool {
+  every pair: Pair {
+    if weight.covers(rule, pair) {
+      amount == weight.spacing(pair) or (weight.winner(pair) is some(best) and not rule.beats(best))
+    }
+  }
+}
+
 // True if `successor` would win for a pair that `rule` wins for now.
 spec fn takes_over(weight: Weight, rule: Rule, successor: Rule) -> Bool {
   any pair: Pair {
@@ -178,13 +198,16 @@ pub spec fn is_cleanup(before: Weight, found: [Redundant], after: Weight) -> Boo
   }
 }
 
-// True if `after` is what's left when a designer removes any of the unmarked exceptions.
+// True if `after` is what's left when a designer removes those that must go first, and then any of
+// the unmarked ones.
 pub spec fn is_partial_cleanup(before: Weight, found: [Redundant], after: Weight) -> Bool {
-  has_same_groups(after, before) and every rule: Rule {
-    after.rules.get(rule) == before.rules.get(rule)
-      or (not after.rules.has(rule)
-        and found.any(one => one.rule == rule and not one.is_needed_without_others))
-  }
+  has_same_groups(after, before)
+    and found.all(one => not (one.must_go_first and after.rules.has(one.rule)))
+    and every rule: Rule {
+      after.rules.get(rule) == before.rules.get(rule)
+        or (not after.rules.has(rule)
+          and found.any(one => one.rule == rule and not one.is_needed_without_others))
+    }
 }
 
 // Returns the weight's redundant exceptions, sorted by name.
@@ -196,7 +219,7 @@ pub fn find(weight: Weight) -> List<Redundant> {
   claim result.all_distinct(found => found.rule)
   claim every found in result { found.reason.is_true_of(weight, found.rule) }
 
-  // The unmarked exceptions can all go together, and then each marked one is needed.
+  // Those that aren't marked to keep can all go together, and then each of the rest is needed.
   claim every after: Weight {
     if is_cleanup(weight, result, after) {
       every pair: Pair { after.spacing(pair) == weight.spacing(pair) }
@@ -224,6 +247,7 @@ pub fn find(weight: Weight) -> List<Redundant> {
     rule,
     reason: reason_for(weight, rule),
     is_needed_without_others: tidy.rules.has(rule),
+    must_go_first: would_take_effect(tidy, rule, weight.rules[rule]),
   })
 
   // The tidied weight is one such cleanup, and any other has the same groups and rules.
@@ -234,6 +258,7 @@ pub fn find(weight: Weight) -> List<Redundant> {
     order_is_ignored(after, tidy)
   }
 
+  proof stopping_early_is_safe(weight, report, tidy)
   report
 }
 
@@ -254,4 +279,33 @@ proof fn order_is_ignored(one: Weight, other: Weight) {
       spacing_without(one, rule, pair) == spacing_without(other, rule, pair)
     }
   }
+}
+
+// A partial cleanup leaves the full one's rules, and some more that have no effect.
+proof fn stopping_early_is_safe(weight: Weight, found: [Redundant], tidy: Weight) {
+  require is_cleanup(weight, found, tidy)
+  require every one in found {
+    weight.rules.get(one.rule) is some(amount)
+      and (one.must_go_first or is_idle(tidy, one.rule, amount))
+  }
+
+  claim every after: Weight {
+    if is_partial_cleanup(weight, found, after) {
+      every pair: Pair { after.spacing(pair) == tidy.spacing(pair) }
+    }
+  } by {
+    idle_rules_change_nothing(tidy, after)
+  }
+}
+
+proof fn idle_rules_change_nothing(weight: Weight, after: Weight) {
+  require has_same_groups(after, weight)
+  require every rule: Rule {
+    after.rules.get(rule) == weight.rules.get(rule)
+      or (not weight.rules.has(rule)
+        and after.rules.get(rule) is some(amount)
+        and is_idle(weight, rule, amount))
+  }
+
+  claim every pair: Pair { after.spacing(pair) == weight.spacing(pair) }
 }

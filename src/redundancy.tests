@@ -92,10 +92,12 @@ fn expect_as_if_removed(weight: Weight) {
       == (not is_for_groups and is_same_without(weight, [rule]))
   }
 
-  unmarked = found.filter(one => not one.is_needed_without_others).map(one => one.rule)
-  expect is_same_without(weight, unmarked)
+  removable = found.filter(one => not one.is_needed_without_others).map(one => one.rule)
+  expect is_same_without(weight, removable)
   for one in found {
-    expect one.is_needed_without_others == not is_same_without(weight, unmarked + [one.rule])
+    expect one.is_needed_without_others == not is_same_without(weight, removable + [one.rule])
+    expect one.must_go_first
+      == not is_same_without(weight, removable.filter(rule => rule != one.rule))
     expect_true_reason(weight, one)
   }
 }
