@@ -61,3 +61,52 @@ test "a font has to be named, and has to exist" {
   Env.arguments = ["B.ufo"]
   expect main() == 1 and Log.lines.last() == "kerning: B.ufo: no such file or folder"
 }
+
+const plist_header = """
+  <?xml version='1.0' encoding='UTF-8'?>
+  <!DOCTYPE plist PUBLIC "-//Apple//DTD PLIST 1.0//EN" "PropertyList-1.0.dtd">
+  <plist version="1.0">
+  """
+
+const full_info = """
+  <key>copyright</key> <string>© Type &amp; Co</string>
+  <key>guidelines</key> <array><dict><key>y</key><real>-12.5</real></dict></array>
+  <key>openTypeOS2WeightClass</key> <integer>300</integer>
+  <key>postscriptIsFixedPitch</key> <false/>
+  <key>styleName</key> <string>Light</string>
+  """
+
+const full_glyph = """
+  <?xml version='1.0' encoding='UTF-8'?>
+  <glyph name="Te-cy" format="2">
+    <advance width="560"/>
+    <unicode hex="0422"/>
+    <note>Wider than T &#x2014; see proofs</note>
+    <anchor x="280" y="700" name="top"/>
+    <outline>
+      <!-- <unicode hex="0054"/> -->
+      <component base="T" xScale="1.02"/>
+      <contour><point x="0" y="0" type="line"/><point x="9" y="4"/></contour>
+    </outline>
+    <lib><dict><key>saved</key><date>2020-01-01T00:00:00Z</date></dict></lib>
+  </glyph>
+  """
+
+// A thorough run also tries this with each file damaged.
+test "a word is kerned by a font that has every kind of file, with all that editors put in them" {
+  run_as_written()
+  for (name, entries) in [
+    ("fontinfo", full_info),
+    ("groups", "<key>public.kern1.T</key>\r\n<array>\r\n\t<string>Te-cy</string></array>"),
+    ("kerning", "<key>public.kern1.T</key><dict><key>o</key><real>-72.5</real></dict>"),
+    ("glyphs/contents", "<key>Te-cy</key><string>T_e-cy.glif</string>"),
+  ] {
+    Fs.files["A.ufo/{name}.plist"] = "{plist_header}\n<dict>{entries}</dict></plist>\n".into_bytes()
+  }
+
+  Fs.files["A.ufo/glyphs/T_e-cy.glif"] = copy full_glyph.bytes
+  Stdin.after(1s, "w\u{422}o\r\r")
+  Stdin.after(2s, "q")
+  expect main() == 0
+  expect ["Te-cy o", "Rules in Light", "-72.5"].all(text => Stdout.out.contains(text))
+}

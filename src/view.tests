@@ -271,3 +271,36 @@ test "weights look different wherever they're named, wherever their names differ
   page = rows_after("\r", state, width)
   expect page[3] != page[4]
 }
+
+test "no typing causes a panic, whatever the family and the screen" (
+  seed: u32,
+  choices: List<u8>,
+  columns: u8,
+  rows: u8,
+) {
+  keys = [
+    "1",
+    "3",
+    "4",
+    "/",
+    "w",
+    "\r",
+    "\r",
+    "\t",
+    escape,
+    down,
+    right,
+    "T",
+    " ",
+    "*",
+    "é",
+    "\u{301}",
+    "\x7f",
+  ]
+  var state = App.new(Family.new(fixtures.wide_weights(seed)))
+  var session = ui.Session.new((Int(columns), Int(rows) / 4))
+  for choice in choices.first_items(20) {
+    session.send_keys(keys[choice % keys.size], uses_alt: false)
+    _ = render(edit session, edit state)
+  }
+}
