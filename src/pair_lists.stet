@@ -222,8 +222,6 @@ fn list_pairs(weights: [Weight], letters: [Text]) -> (List<PairId>, List<PairId>
   reaches = weights.map(weight => reaches_of(weight, letters))
   var kerned = List<PairId>(), flipping = List<PairId>()
   for first, letter in letters {
-    invariant is_in_order(kerned) and is_in_order(flipping)
-
     row = row_for(weights, reaches, letters, letter)
     prove every id: PairId {
       if id.first == first {

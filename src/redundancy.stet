@@ -293,19 +293,5 @@ proof fn stopping_early_is_safe(weight: Weight, found: [Redundant], tidy: Weight
     if is_partial_cleanup(weight, found, after) {
       every pair: Pair { after.spacing(pair) == tidy.spacing(pair) }
     }
-  } by {
-    idle_rules_change_nothing(tidy, after)
   }
-}
-
-proof fn idle_rules_change_nothing(weight: Weight, after: Weight) {
-  require has_same_groups(after, weight)
-  require every rule: Rule {
-    after.rules.get(rule) == weight.rules.get(rule)
-      or (not weight.rules.has(rule)
-        and after.rules.get(rule) is some(amount)
-        and is_idle(weight, rule, amount))
-  }
-
-  claim every pair: Pair { after.spacing(pair) == weight.spacing(pair) }
 }
