@@ -10,6 +10,18 @@
   A rule for two groups is never listed as redundant.
 - **Is redundancy judged by weight, or for the whole family?** By weight, since each has its own
   rules. So an exception can be listed for Light while Bold needs it.
+- **Does a letter that no weight draws count?** It does. So a deleted letter that's still in a group
+  has pairs, and can keep an exception from being called redundant. It could be ignored instead.
+- **Should a `.ufoz` in a folder stop the load?** It's skipped without a word, like all that isn't a
+  `.ufo`, so a zipped weight's flips are missed. Refusing it would also refuse a folder with backups.
+- **Is every UFO in a folder a weight?** Yes, so a pair can flip between an upright and an italic.
+  The designer can name just the uprights. They could be compared by width and slope instead.
+- **May weights share a file by a link?** A link that leaves its UFO is refused as "access is
+  denied", after advice from the runtime that's meant for a programmer. Following such links would
+  let a font name other files.
+- **Should these slips be refused?** A fraction in an `<integer>` is read as written. A rule that
+  names a group with no `public.kern` prefix, such as UFO 2's `@MMK_L_T`, is read as naming a letter,
+  as UFO 3 says. It then looks like a group's rule in a list, but kerns none of its letters.
 
 ## What must always hold
 1. The spacing that I see comes from the most specific rule: two letters, then a letter and a group,
@@ -36,7 +48,6 @@
   can't be read, or is a link to one that's gone, that's refused with exit code 1.
 - A UFO needs no glyphs folder. If it has one, its contents.plist and each glyph that's listed there
   have to be readable, or it's refused.
-- A fraction in an `<integer>` is accepted.
 - A rule may name a group that isn't defined. It covers no pair.
 - The family's letters are all that any weight draws, groups or kerns. A weight's rules apply to a
   letter whether or not that weight draws it.
@@ -47,11 +58,12 @@
   letter, unless the family only has the two apart.
 - An amount that's too long for its column loses decimal places, and ends in `…`. If even its whole
   part doesn't fit, it's shown as `####`. An opened pair has it in full.
+- Letters' and rules' names are cut to fit a list, so two long ones can look alike until opened.
 - The filter is case-sensitive, and applies to every list but the word's. An exception matches by its
   letters, its group's letters, or its group's name with the @.
 - A weight's redundant exceptions are listed by name, and tried for removal from the weakest to the
   strongest. One that's needed once the earlier ones are gone is marked `!`. So of two that stand in
-  for each other, the one that wins is kept. One that would take effect if it alone were left with
-  those is marked `^`, to be removed first.
+  for each other, the one that wins is kept. One that would take effect if it were left, and
+  the rest without a `!` were removed, is marked `^`.
 - A redundant zero is "same as" the rules that would take over, even if some of its pairs would be
   left with no rule.
