@@ -52,7 +52,7 @@ For any groups and rules, once they're loaded:
   unchanged, and has it once for that weight.
 - Removing all of a weight's redundant exceptions that have no `!` changes no pair. After that,
   removing any one that has a `!` would change a pair.
-- Nor does it change a pair to remove those that have a `^`, and then only some of the unmarked ones.
+- Removing all that have a `^`, and then just some of the unmarked ones, changes no pair.
 - The reason given for a redundant exception is true. "Same as" has exactly the rules that would take
   over its pairs, each once, and they all have its value.
 - A filter never brings anything into Flips or Redundant that doesn't belong there.
