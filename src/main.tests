@@ -92,9 +92,7 @@ const full_glyph = """
   </glyph>
   """
 
-// A thorough run also tries this with each file damaged.
-test "a word is kerned by a font that has every kind of file, with all that editors put in them" {
-  run_as_written()
+fn write_full_font() {
   for (name, entries) in [
     ("fontinfo", full_info),
     ("groups", "<key>public.kern1.T</key>\r\n<array>\r\n\t<string>Te-cy</string></array>"),
@@ -105,6 +103,18 @@ test "a word is kerned by a font that has every kind of file, with all that edit
   }
 
   Fs.files["A.ufo/glyphs/T_e-cy.glif"] = copy full_glyph.bytes
+}
+
+// A thorough run also tries this with each file damaged.
+test "a font that has every kind of file gets as far as the terminal" {
+  write_full_font()
+  Terminal.attached = false
+  expect main() == 1 and Log.lines.any(line => line.contains("can't use the terminal"))
+}
+
+test "a word is kerned by a font that has every kind of file, with all that editors put in them" {
+  run_as_written()  // If the q were lost, the program would rightly keep running.
+  write_full_font()
   Stdin.after(1s, "w\u{422}o\r\r")
   Stdin.after(2s, "q")
   expect main() == 0
