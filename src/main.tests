@@ -62,6 +62,17 @@ test "a font has to be named, and has to exist" {
   expect main() == 1 and Log.lines.last() == "kerning: B.ufo: no such file or folder"
 }
 
+test "a zipped weight is refused, beside another, alone in its folder or named" {
+  name = each("Bold.ufoz", "Bold.UFOZ")
+  Fs.files["fonts/{name}"] = copy "PK".bytes
+  if each(true, false) { io.rename("A.ufo", "fonts/Light.ufo") }
+  Env.arguments = [each("fonts", "fonts/{name}")]
+  Terminal.attached = false
+  expect main() == 1
+  expect Log.lines
+    == ["kerning: fonts/{name}: is zipped, so unzip it, or name just the weights that you want"]
+}
+
 const plist_header = """
   <?xml version='1.0' encoding='UTF-8'?>
   <!DOCTYPE plist PUBLIC "-//Apple//DTD PLIST 1.0//EN" "PropertyList-1.0.dtd">
