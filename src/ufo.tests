@@ -146,6 +146,71 @@ test "a folder's weights go from light to bold, and those that are named keep th
   expect weight_names(["fonts/B.ufo", "fonts/Text.ufo/"]) == ["Bold", "Text"]
 }
 
+test "a zipped weight doesn't stop me from naming the others" {
+  write_ufo("fonts/Light.ufo")
+  Fs.files["fonts/Bold.ufoz"] = []
+  expect weight_names(["fonts/Light.ufo"]) == ["Light"]
+}
+
+test "a zipped backup or a hidden file is skipped, unless I name it" {
+  var rng = random.new(1)
+  write_weight(edit rng, "fonts/Light.ufo", weight_of("T o -40", "Light"), 300)
+  write_weight(edit rng, "fonts/Bold.ufo", weight_of("T o 20", "Bold"), 700)
+  for name in ["Bold.ufoz", "._Black.ufoz"] {
+    Fs.files["fonts/{name}"] = []
+    expect refusal("fonts/{name}").starts_with("fonts/{name}: is zipped")
+  }
+
+  loaded = load(["fonts"])
+  expect loaded.flipping.map(id => loaded.pair(id)) == [pair_of("T o")]
+  expect loaded.weights.map(weight => weight.spacing(pair_of("T o"))) == [-40.0, 20.0]
+}
+
+test "what I name isn't called zipped if it's missing, a UFO's folder or another kind of file" {
+  expect load(["A.ufoz"]) fails io.Error { reason: :missing, .. }
+  write_ufo("A.ufoz", info("Bold", 700))
+  expect weight_names(["A.ufoz"]) == ["Bold"]
+  expect load(["A.ufoz/metainfo.plist"]) fails io.Error { reason: :not_folder, .. }
+}
+
+// How a weight's UFO, or its zip, is in a folder.
+type Stored = absent | hidden | lower | upper
+
+fn Stored.is_visible(self) -> Bool { self is :lower | :upper }
+
+fn Stored.path(self, weight: Str, ending: Str) -> Text? {
+  match self {
+    :absent => none
+    :hidden => "fonts/.{weight}.{ending}"
+    :lower => "fonts/{weight}.{ending}"
+    :upper => "fonts/{weight}.{ending.upper_ascii()}"
+  }
+}
+
+test "every weight in a folder is loaded, or else one that's only there zipped is named" (
+  choices: [(Stored, Stored); 4],
+) {
+  write_ufo("fonts/Light.ufo")
+  var weights: List<Text> = ["Light"], only_zipped = List<Text>()
+  for at, name in ["Bold", "bold", "Bold.2", "SemiBold"] {
+    (unzipped, zipped) = choices[at]
+    if unzipped.path(name, "ufo") is some(path) { write_ufo(path, info(name, 700)) }
+    if zipped.path(name, "ufoz") is some(path) {
+      Fs.files[path] = []
+      if zipped.is_visible() and not unzipped.is_visible() { only_zipped.push(path) }
+    }
+
+    if unzipped.is_visible() or zipped.is_visible() { weights.push(name) }
+  }
+
+  if only_zipped.is_empty() {
+    expect weight_names(["fonts"]).sorted() == weights.sorted()
+  } else {
+    message = refusal("fonts")
+    expect only_zipped.any(path => message.starts_with("{path}: is zipped"))
+  }
+}
+
 test "weights that share a style name are told apart" {
   for folder in ["old/A.ufo", "new/A.ufo", "new/B.ufo"] { write_ufo(folder, info("Regular", 400)) }
   expect weight_names(["old", "new"]) == ["old/A.ufo", "new/A.ufo", "B"]
