@@ -12,8 +12,6 @@
   rules. So an exception can be listed for Light while Bold needs it.
 - **Does a letter that no weight draws count?** It does. So a deleted letter that's still in a group
   has pairs, and can keep an exception from being called redundant. It could be ignored instead.
-- **Should a `.ufoz` in a folder stop the load?** It's skipped without a word, like all that isn't a
-  `.ufo`, so a zipped weight's flips are missed. Refusing it would also refuse a folder with backups.
 - **Is every UFO in a folder a weight?** Yes, so a pair can flip between an upright and an italic.
   The designer can name just the uprights. They could be compared by width and slope instead.
 - **May weights share a file by a link?** A link that leaves its UFO is refused as "access is
@@ -32,10 +30,18 @@
 4. A pair is listed as flipping exactly when one weight tightens it and another loosens it.
 5. The pairs that a rule is said to govern are exactly those for which it wins.
 6. My font's files are never changed, and kerning that's damaged or ambiguous is refused.
+7. A weight in my folder is never silently left out because it's zipped.
 
 ## Other rules
 - Weights keep the order in which they're named. Those in a folder go by weight class, which is 400
   if a font gives none, and then by file name.
+- In a folder, `.ufo` and `.ufoz` may be in any case, and names that begin with a dot are skipped.
+- A `.ufoz` is refused as zipped, with exit code 1, whether it's named or is in a folder. If a folder
+  has several, the message names the first.
+- In a folder, a `.ufoz` beside a `.ufo` of the same name is a backup, and is skipped. Up to their
+  endings the names have to match exactly, so Bold.ufoz is no backup of bold.ufo.
+- An unzipped UFO whose name still ends in `.ufoz` loads if it's named. In a folder, it's taken for
+  a zipped one.
 - A weight is called by its style name, or by its folder if that's missing or shared. If two would
   still have the same name, every weight is called by its path.
 - In a table, a weight's name gets up to a third of the screen. A longer one is shown by the weight's

@@ -36,17 +36,35 @@ pub fn load(sources: [Path]) -> Family {
   Family.new(weights, drawn)
 }
 
-fn is_ufo_name(name: Str) -> Bool {
-  name.lower_ascii().ends_with(".ufo") and not name.starts_with(".")
+// Returns the rest of the name, if it has this ending in any case.
+fn strip_ending(name: Str, ending: Str) -> Str? {
+  if name.lower_ascii().ends_with(ending) { name[..name.size - ending.size] } else { none }
+}
+
+fn zipped(file: Path) -> Unusable {
+  advice = "unzip it, or name just the weights that you want"
+  Unusable { message: "{file.display()}: is zipped, so {advice}" }
 }
 
 fn find_fonts(source: Path) -> List<Font> {
-  names = io.list_names(source)
+  names = io.list_names(source).filter(name => not name.starts_with(".")) catch problem {
+    if problem.reason is :not_folder and strip_ending(source.display(), ".ufoz") is not none {
+      fail zipped(source)
+    }
+
+    fail problem
+  }
+
   if names.has("metainfo.plist") { return [read_font(source)] }
 
   var fonts = List<Font>()
   for name in names {
-    if is_ufo_name(name) { fonts.push(read_font("{source}/{name}")) }
+    if strip_ending(name, ".ufo") is not none {
+      fonts.push(read_font("{source}/{name}"))
+    } else if strip_ending(name, ".ufoz") is some(stem) {
+      is_backup = names.any(other => strip_ending(other, ".ufo") == stem)
+      if not is_backup { fail zipped("{source}/{name}") }
+    }
   }
 
   if fonts.is_empty() {
