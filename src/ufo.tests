@@ -247,6 +247,21 @@ test "a group on the wrong side of a rule is refused" {
     == "A.ufo/kerning.plist:2: public.kern2.o is a group for the other side of a pair"
 }
 
+test "a rule for old-style groups is refused, at the line that has the name" {
+  write_ufo("A.ufo")
+  write_plist("A.ufo/groups.plist", group_entry("@MMK_L_T", "T") + group_entry("@MMK_R_o", "o"))
+  write_plist(
+    "A.ufo/kerning.plist",
+    (rule_entry("@MMK_L_T", "@MMK_R_o", "-40") + rule_entry("T", "o", "0")).replace("><", ">\n<"),
+  )
+  reason = "looks like a group, but a kerning group's name has to begin with "
+    + "public.kern1. or public.kern2."
+  expect refusal("A.ufo") == "A.ufo/kerning.plist:2: @MMK_L_T {reason}"
+
+  write_plist("A.ufo/kerning.plist", rule_entry("T", "@o", "-40").replace("><", ">\n<"))
+  expect refusal("A.ufo") == "A.ufo/kerning.plist:4: @o {reason}"
+}
+
 test "what isn't UFO 3 is refused" {
   write_plist("A.ufo/metainfo.plist", "<key>formatVersion</key><integer>2</integer>")
   expect refusal("A.ufo").contains("only UFO 3")
