@@ -13,6 +13,12 @@ pub Side is Shown {
   }
 }
 
+// A designer reads an @ with more after it as a group.
+pub spec fn Side.is_what_it_looks_like(self) -> Bool {
+  shown = @text()
+  if shown.starts_with("@") and shown != "@" { self is :group(_) }
+}
+
 pub type Groups {
   pub readonly group_of: Map<Text, Text> = Map(),
   members: Map<Text, List<Text>> = Map(),

@@ -18,8 +18,18 @@ pub data Unusable { message: Text }
 
 type Font { folder: Path, style_name: Text? = none, weight_class: F64 = regular_weight_class }
 
+spec fn has_no_false_group(weight: Weight) -> Bool {
+  every rule, _ in weight.rules {
+    rule.first.is_what_it_looks_like() and rule.second.is_what_it_looks_like()
+  }
+}
+
 // Each of `sources` is a UFO, or a folder of them.
 pub fn load(sources: [Path]) -> Family {
+  claim if succeeds {
+    every weight in result.weights { has_no_false_group(weight) }
+  }
+
   var fonts = List<Font>()
   for source in sources { fonts.append(find_fonts(source)) }
 
@@ -188,6 +198,8 @@ fn add_members(edit side_groups: Groups, group: Str, members: Element) {
 }
 
 fn add_rules(edit weight: Weight, top: Element) {
+  claim if has_no_false_group(old weight) { has_no_false_group(weight) }
+
   for row in plist.dict(top) {
     first = read_side(row, first_prefix, second_prefix)
     for cell in plist.dict(row.value) {
