@@ -17,9 +17,6 @@
 - **May weights share a file by a link?** A link that leaves its UFO is refused as "access is
   denied", after advice from the runtime that's meant for a programmer. Following such links would
   let a font name other files.
-- **Should these slips be refused?** A fraction in an `<integer>` is read as written. A rule that
-  names a group with no `public.kern` prefix, such as UFO 2's `@MMK_L_T`, is read as naming a letter,
-  as UFO 3 says. It then looks like a group's rule in a list, but kerns none of its letters.
 
 ## What must always hold
 1. The spacing that I see comes from the most specific rule: two letters, then a letter and a group,
@@ -31,6 +28,7 @@
 5. The pairs that a rule is said to govern are exactly those for which it wins.
 6. My font's files are never changed, and kerning that's damaged or ambiguous is refused.
 7. A weight in my folder is never silently left out because it's zipped.
+8. A rule that's shown as a group's really is a group's.
 
 ## Other rules
 - Weights keep the order in which they're named. Those in a folder go by weight class, which is 400
@@ -50,6 +48,10 @@
 - These are refused, with the file, the line and exit code 1: a letter in two groups for one side, a
   group on the wrong side of a rule, a key that's given twice, a letter or group with a blank name,
   and a UFO that isn't version 3.
+- So is a rule in which either name, as the file has it, is an `@` with more after it, such as UFO 2's
+  `@MMK_L_T`. That name is still accepted after a `public.kern` prefix, anywhere in groups.plist, and
+  in kerning.plist if it has no rules under it. A lone `@` is a letter.
+- A fraction in an `<integer>` is read as written.
 - A UFO with no groups.plist or kerning.plist has no groups or no rules. If the file is there and
   can't be read, or is a link to one that's gone, that's refused with exit code 1.
 - A UFO needs no glyphs folder. If it has one, its contents.plist and each glyph that's listed there

@@ -81,8 +81,8 @@ pub fn SmallWeight.build(self) -> Weight {
 
 // Sorted. Some begin with others, differ only in case, look like groups or need escaping in XML.
 pub const wide_letters: List<Text> = [
-  "&", ".notdef", "1", "<'\">", "@T", "A", "AE", "T", "T.sc", "Tcaron", "V", "a", "a.alt", "f_f",
-  "o", "public.kern1", "t", "v", "é", "Я",
+  "&", ".notdef", "1", "<'\">", "@", "@T", "A", "AE", "T", "T.sc", "Tcaron", "V", "a", "a.alt",
+  "f_f", "o", "public.kern1", "t", "v", "é", "Я",
 ]
 
 const wide_amounts = [0.0, -0.0, -80.0, 80.0, -12.5, 0.1, -0.001, 0.30000000000000004, -32768.0]

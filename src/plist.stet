@@ -10,7 +10,7 @@ pub fn top(root: Element) -> read Element {
   root.children[0]
 }
 
-pub data Entry { key: Str, value: read Element }
+pub data Entry { key: Str, key_element: read Element, value: read Element }
 
 pub fn dict(value: Element) -> List<Entry> {
   var entries = List<Entry>(), keys = Set<Text>()
@@ -19,7 +19,7 @@ pub fn dict(value: Element) -> List<Entry> {
     if chunk.size == 1 or chunk[1].name == "key" { fail chunk[0].invalid("{key} has no value") }
     if keys.has(key) { fail chunk[0].invalid("{key} is given twice") }
     keys.add(key)
-    entries.push(Entry { key, value: chunk[1] })
+    entries.push(Entry { key, key_element: chunk[0], value: chunk[1] })
   }
 
   entries

@@ -204,6 +204,8 @@ fn add_rules(edit weight: Weight, top: Element) {
     first = read_side(row, first_prefix, second_prefix)
     for cell in plist.dict(row.value) {
       second = read_side(cell, second_prefix, first_prefix)
+      check_not_old_group(row)
+      check_not_old_group(cell)
       weight.rules[Rule { first, second }] = plist.number(cell.value)
     }
   }
@@ -216,6 +218,14 @@ fn read_side(entry: plist.Entry, prefix: Str, wrong_prefix: Str) -> Side {
 
   check_name(entry.key.trim_prefix(prefix), entry.value)
   if entry.key.strip_prefix(prefix) is some(group) { :group(group) } else { :letter(entry.key) }
+}
+
+// UFO 3 would take a name such as @MMK_L_T for a letter, which a list would show just like a group.
+fn check_not_old_group(entry: plist.Entry) {
+  if entry.key.starts_with("@") and entry.key.size > 1 {
+    advice = "a kerning group's name has to begin with {first_prefix} or {second_prefix}"
+    fail entry.key_element.invalid("{entry.key} looks like a group, but {advice}")
+  }
 }
 
 fn check_name(name: Str, place: Element) {

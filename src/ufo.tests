@@ -2,6 +2,7 @@ import file_details
 import random { Rng }
 import system { FakeDisk }
 import ./fixtures { pair_of, rule_of, weight_of, wide_weights }
+import ./redundancy
 import ./words
 
 with Fs, Disk, FileInfo, FileControl = FakeDisk.new()
@@ -121,7 +122,16 @@ test "groups and rules are read, and a group isn't confused with the letter that
 
 test "each weight's groups and rules come back as they were written" (seed: u32) {
   var rng = random.new(seed)
-  weights = wide_weights(seed)
+  var weights = wide_weights(seed)
+
+  // @T may be in a group, or be a group's name, but a rule can't name it as a letter.
+  for at, edit weight in weights {
+    refused = weight.rules.keys().filter(rule => [rule.first, rule.second].has(:letter("@T")))
+    if refused.is_empty() { continue }
+    write_weight(edit rng, "refused/{at}.ufo", weight)
+    expect refusal("refused/{at}.ufo").contains(": @T looks like a group")
+    weight.rules.retain((rule, _) => not refused.has(rule))
+  }
 
   // The folders' names are in the opposite order to the weights.
   for at, weight in weights {
@@ -260,6 +270,25 @@ test "a rule for old-style groups is refused, at the line that has the name" {
 
   write_plist("A.ufo/kerning.plist", rule_entry("T", "@o", "-40").replace("><", ">\n<"))
   expect refusal("A.ufo") == "A.ufo/kerning.plist:4: @o {reason}"
+}
+
+test "an old-style name is proper after a prefix, and where no rule has it" {
+  write_ufo("A.ufo")
+  (first, second) = ("public.kern1.@MMK_L_T", "public.kern2.@MMK_R_o")
+  write_plist(
+    "A.ufo/groups.plist",
+    group_entry(first, "T") + group_entry(second, "o") + group_entry("@MMK_L_T", "T"),
+  )
+  write_plist(
+    "A.ufo/kerning.plist",
+    rule_entry(first, second, "-40")
+      + rule_entry("T", "o", "0")
+      + each("", "<key>@MMK_L_T</key><dict/>"),
+  )
+  loaded = load(["A.ufo"])
+  weight = loaded.weights[0]
+  expect loaded.kerned.map(id => loaded.pair(id)) == [pair_of("T o")]
+  expect weight.spacing(pair_of("T o")) == 0.0 and redundancy.find(weight).is_empty()
 }
 
 test "what isn't UFO 3 is refused" {
