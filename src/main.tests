@@ -1,4 +1,5 @@
 // These tests run the real main on a fake terminal. Time is simulated, so waiting takes no time.
+import file_details
 import sockets { FakeSignals }
 import system { FakeDisk, FakeEnv, FakeLog, FakeStdin, FakeStdout }
 import unix { FakeTerminal }
@@ -71,6 +72,18 @@ test "a zipped weight is refused, beside another, alone in its folder or named" 
   expect main() == 1
   expect Log.lines
     == ["kerning: fonts/{name}: is zipped, so unzip it, or name just the weights that you want"]
+}
+
+test "a file that's shared by a link is refused as a link" {
+  Fs.files["fonts/Light.ufo/metainfo.plist"] = Fs.files["A.ufo/metainfo.plist"]
+  Fs.files["fonts/Light.ufo/groups.plist"] = copy "<plist><dict/></plist>".bytes
+  io.rename("A.ufo", "fonts/Bold.ufo")
+  file_details.make_symlink("../Light.ufo/groups.plist", "fonts/Bold.ufo/groups.plist")
+  Env.arguments = ["fonts"]
+  expect main() == 1
+  expect Log.lines.last()
+    == "kerning: fonts/Bold.ufo/groups.plist: "
+      + "a link isn't followed out of its folder, so put a copy in its place"
 }
 
 const plist_header = """
