@@ -365,6 +365,18 @@ test "a file that can't be opened stops the load, whichever it is" {
   }
 }
 
+test "a link that stays in its folder isn't blamed for the permissions of what it leads to" {
+  write_glyphs("fonts/A.ufo", [Glyph { name: "a" }])
+  font: Path = "/here/fonts/A.ufo"
+  part: Path = each(font, "{font}/metainfo.plist", "{font}/glyphs", "{font}/glyphs/a.glif")
+  moved: Path = "{part}.moved"
+  io.rename(part, moved)
+  file_details.make_symlink(moved, part)
+  expect load(["fonts"]) succeeds
+  file_details.chmod(moved, 0)
+  expect load(["fonts"]) fails io.Error { reason: :denied, .. }
+}
+
 test "a glyph's characters come from its own file" {
   write_ufo("A.ufo")
   write_plist("A.ufo/glyphs/contents.plist", "<key>Te-cy</key><string>T_e-cy.glif</string>")
