@@ -14,9 +14,6 @@
   has pairs, and can keep an exception from being called redundant. It could be ignored instead.
 - **Is every UFO in a folder a weight?** Yes, so a pair can flip between an upright and an italic.
   The designer can name just the uprights. They could be compared by width and slope instead.
-- **May weights share a file by a link?** A link that leaves its UFO is refused as "access is
-  denied", after advice from the runtime that's meant for a programmer. Following such links would
-  let a font name other files.
 
 ## What must always hold
 1. The spacing that I see comes from the most specific rule: two letters, then a letter and a group,
@@ -56,6 +53,12 @@
   can't be read, or is a link to one that's gone, that's refused with exit code 1.
 - A UFO needs no glyphs folder. If it has one, its contents.plist and each glyph that's listed there
   have to be readable, or it's refused.
+- A link that leads out of its UFO is refused with exit code 1, and so is a UFO that's a link out of
+  the folder that's named. The last line names the link, and says to put a copy in its place. A line
+  of the runtime's advice may come before it. A link that's named on the command line is followed.
+- A glyph's file can't be a link out of the glyphs folder either. Nor can contents.plist, unless its
+  UFO is named on the command line.
+- A link into a subfolder that I have no permission to enter is reported as one that leads out.
 - A rule may name a group that isn't defined. It covers no pair.
 - The family's letters are all that any weight draws, groups or kerns. A weight's rules apply to a
   letter whether or not that weight draws it.

@@ -86,6 +86,8 @@ fn find_fonts(source: Path) -> List<Font> {
 }
 
 fn read_font(folder: Path) -> Font {
+  check_link(folder)
+
   // Earlier versions mark their groups differently, and those would be taken for letters.
   read_xml("{folder}/metainfo.plist", root => {
     version = plist.lookup(plist.top(root), "formatVersion")
@@ -132,8 +134,24 @@ fn Font.short_title(self, fonts: [Font]) -> Text {
   }
 }
 
+// The runtime denies a link that leads out of its folder, just as if it lacked permission. But a
+// file's own permissions don't stop a stat, so that tells the two apart, unless the link goes
+// through a folder that can't be entered. Any other trouble is left for the read to report.
+fn check_link(path: Path) {
+  _ = io.stat(path) catch problem {
+    if problem.reason is :denied and io.stat_no_follow(path)?.kind == :link {
+      reason = "a link isn't followed out of its folder, so put a copy in its place"
+      fail Unusable { message: "{path.display()}: {reason}" }
+    }
+  }
+}
+
 fn read_xml(path: Path, handle: fn(Element) fails xml_tree.Invalid) {
-  source = io.read_text(path)
+  source = io.read_text(path) catch problem {
+    check_link(path)
+    fail problem
+  }
+
   handle(xml_tree.parse(source)) catch problem {
     line = scan.position(source, problem.offset).line
     fail Unusable { message: "{path.display()}:{line}: {problem.message}" }
@@ -151,6 +169,7 @@ fn read_plist(path: Path, handle: fn(Element) fails xml_tree.Invalid) {
 // Each glyph has a file of its own, which contents.plist names.
 fn add_glyphs(edit drawn: List<Glyph>, folder: Path) {
   if not io.exists(folder) { return }
+  check_link(folder)
 
   var files = Map<Text, Path>()
   read_xml("{folder}/contents.plist", root => {
