@@ -15,6 +15,16 @@ pub table Tab | key: Char | title: Str  | when_empty: Str {
 // An exception that's redundant in one weight.
 pub data Finding { weight_index: Size, exception: Redundant }
 
+// True if the exception governs this pair, or else governs none and covers this one.
+pub spec fn Finding.is_shown_by(self, within: Family, pair: Pair) -> Bool {
+  weight = within.weights.get(@weight_index) else return false
+  if any other: Pair { weight.winner(other) == @exception.rule } {
+    weight.winner(pair) == @exception.rule
+  } else {
+    weight.covers(@exception.rule, pair)
+  }
+}
+
 pub type Rows = pairs(List<PairId>) | exceptions(List<Finding>)
 
 // A filter can only leave rows out. With no filter, the whole list is there.
@@ -191,6 +201,14 @@ fn App.open(edit self, pair: Pair) { @opened.push(Page.new(@family.value, @weigh
 // Returns the pair that the selected row opens, and in which weight. For an exception, that's a
 // pair that it governs, or failing that, one that it covers.
 pub fn App.selected_pair(self) -> (Pair, Size)? {
+  claim if @rows.value is :exceptions(findings) and findings.get(@selected) is some(finding) {
+    if result is some((pair, weight_index)) {
+      weight_index == finding.weight_index and finding.is_shown_by(@family.value, pair)
+    } else {
+      every pair: Pair { not finding.is_shown_by(@family.value, pair) }
+    }
+  }
+
   match @rows.value {
     :pairs(pairs) => (@family.pair(try pairs.get(@selected)), @weight_index)
     :exceptions(findings) => {

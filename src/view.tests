@@ -144,6 +144,23 @@ test "a redundant exception is listed with its weight, and opens in that weight"
   expect page[0] == "T c" and shows(page, "Rules in Bold")
 }
 
+test "an exception opens a pair that it governs, though another rule wins its first" {
+  var weight = Weight { name: "Regular", rules: weight_of("@T @o -50, T @o -50, T c -80").rules }
+  weight.first_groups.add("T", "T")
+  for letter in ["c", "o"] { weight.second_groups.add("o", letter) }
+  state = App.new(Family.new([weight]))
+  expect rows_after("{Tab.redundant.key}", state)[4..6] == ["Regular T @o -50 same as @T @o", ""]
+  page = rows_after("{Tab.redundant.key}\r", state)
+  expect page[0] == "T o"
+  expect page[5..7] == ["wins -50 T @o letter and group", "overridden -50 @T @o two groups"]
+}
+
+test "an exception that governs no pair opens one that it covers" {
+  state = App.new(Family.new([weight_of("T @v -50, T v -80")]))
+  page = rows_after("{Tab.redundant.key}\r", state)
+  expect page[0] == "T v" and page.has("overridden -50 T @v letter and group")
+}
+
 test "exceptions that can't both be removed come with a warning" {
   twins = App.new(Family.new([weight_of("@T @v -80, T @v -50, T v -50")]))
   rows = rows_after("{Tab.redundant.key}", twins)
