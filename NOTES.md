@@ -1,19 +1,7 @@
 # Notes
 
 ## Open questions
-- **Which wins, a letter and a group, or a group and a letter?** SPEC.md gives them one rank, and
-  both can cover a pair. The one that names the first letter wins, as in the UFO format. An opened
-  pair says when this decided its spacing.
-- **What does a designer load?** SPEC.md names no format. The program reads UFO 3, which font
-  editors save or export, with one UFO for each weight.
-- **What is an exception?** Here it's any rule that names a letter, even one that is in no group.
-  A rule for two groups is never listed as redundant.
-- **Is redundancy judged by weight, or for the whole family?** By weight, since each has its own
-  rules. So an exception can be listed for Light while Bold needs it.
-- **Does a letter that no weight draws count?** It does. So a deleted letter that's still in a group
-  has pairs, and can keep an exception from being called redundant. It could be ignored instead.
-- **Is every UFO in a folder a weight?** Yes, so a pair can flip between an upright and an italic.
-  The designer can name just the uprights. They could be compared by width and slope instead.
+None.
 
 ## What must always hold
 1. The spacing that I see comes from the most specific rule: two letters, then a letter and a group,
@@ -28,6 +16,14 @@
 8. A rule that's shown as a group's really is a group's.
 
 ## Other rules
+- A letter and a group beats a group and a letter. An opened pair says when this decided its spacing.
+- The format is UFO 3, with one UFO for each weight.
+- An exception is any rule that names a letter, even one that is in no group. A rule for two groups
+  is never listed as redundant.
+- Redundancy is judged by weight, so an exception can be listed for Light while Bold needs it.
+- A letter that no weight draws still counts. So a deleted letter that's left in a group has pairs,
+  and can keep an exception from being called redundant.
+- Every UFO in a folder is a weight, even an italic.
 - Weights keep the order in which they're named. Those in a folder go by weight class, which is 400
   if a font gives none, and then by file name.
 - In a folder, `.ufo` and `.ufoz` may be in any case, and names that begin with a dot are skipped.

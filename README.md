@@ -8,8 +8,17 @@ whose direction flips between weights.
     tmp/main sample                                            # a folder of UFOs
     tmp/main sample/Sample-Light.ufo sample/Sample-Bold.ufo    # or the weights that you choose
 
-Each weight is a UFO 3 folder, as font editors save or export. In the sample, press `/`, type
-`T odieresis` and press Enter twice:
+Each weight is a UFO 3 folder, as font editors save or export. Every UFO in a folder is a weight, so
+if the italics are there too, name just the uprights.
+
+A family that can only be partly read is refused, with a message that says where:
+- Unzip a `.ufoz`, or name just the other weights. In a folder, one that has a `.ufo` of the same
+  name beside it is a backup, and is skipped.
+- If a rule names an old-style group, such as `@MMK_L_T`, begin that name with `public.kern1.` or
+  `public.kern2.`, in both groups.plist and kerning.plist.
+- If a link leads out of its folder, put a copy in its place.
+
+In the sample, press `/`, type `T odieresis` and press Enter twice:
 
     T odieresis
     ────────────────────────────────────────────────────────────
@@ -56,18 +65,25 @@ For any groups and rules, once they're loaded:
 - The reason given for a redundant exception is true. "Same as" has exactly the rules that would take
   over its pairs, each once, and they all have its value.
 - A filter never brings anything into Flips or Redundant that doesn't belong there.
+- The pair that's chosen to show a redundant exception is one that it governs in its weight, or
+  failing that, one that it covers. There's none only if it covers no pair.
 
-The proofs start from the loaded weights, and stop at the lists that are handed to the screen. They
+One thing is proved of loading: if a name in a rule is shown as an `@` with more after it, it
+stands for a group, and never for a letter.
+
+The other proofs start from the loaded weights, and stop at what's handed to the screen. They all
 say that an answer is right if there is one, and don't rule out a crash or running out of memory.
 
 ## What's only tested
 - Reading UFOs. Generated families are written out, and have to come back with the same groups and
   rules in each weight, zeros and fractions included. Refusing damaged ones is tested by examples.
+  That a zipped weight is never silently left out is tested on generated folders. Which links are
+  refused, and what's said of them, is tested on the built program.
   The test fonts are made up, and none came from a font editor.
 - Which rows a filter keeps. For pairs, that's compared with a plain model on generated families.
 - That a `^` is only given where it's needed.
-- Spelling a word, what each key does, including which pair Enter opens, and all that's drawn. The
-  count and the rows of an opened pair's other pairs are compared with a plain model.
+- Spelling a word, what each key does, including that Enter opens the chosen pair, and all that's
+  drawn. The count and the rows of an opened pair's other pairs are compared with a plain model.
 
 The program can't change a file: package.stet lets it only read what you name, which is enforced as
 it runs.

@@ -120,6 +120,12 @@ test "groups and rules are read, and a group isn't confused with the letter that
   expect weight.rules_for(pair_of("T o")) == [rule_of("T o")]
 }
 
+test "a fraction in an <integer> is read as written" {
+  write_ufo("A.ufo")
+  write_plist("A.ufo/kerning.plist", rule_entry("T", "o", "-12.5").replace("real", "integer"))
+  expect load(["A.ufo"]).weights[0].spacing(pair_of("T o")) == -12.5
+}
+
 test "each weight's groups and rules come back as they were written" (seed: u32) {
   var rng = random.new(seed)
   var weights = wide_weights(seed)
