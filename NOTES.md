@@ -14,6 +14,8 @@ None.
 6. My font's files are never changed, and kerning that's damaged or ambiguous is refused.
 7. A weight in my folder is never silently left out because it's zipped.
 8. A rule that's shown as a group's really is a group's.
+9. Every pair in Flips belongs to exactly one cause, and no other pair belongs to any.
+10. A cause's swing, strip, rules and reason are true of every one of its pairs.
 
 ## Other rules
 - A letter and a group beats a group and a letter. An opened pair says when this decided its spacing.
@@ -74,3 +76,18 @@ None.
   the rest without a `!` were removed, is marked `^`.
 - A redundant zero is "same as" the rules that would take over, even if some of its pairs would be
   left with no rule.
+- A cause is all the flipping pairs that share their winning rules, weight for weight. No rule differs
+  from any rule, even a zero. No cause is too small to list, even if its swing rounds to 0.
+- Of two weights that are equally tight, or equally loose, a cause names the earlier.
+- A swing is worked out from the spacings as they're shown, and half a hundredth rounds up.
+- Causes go by swing, then by number of pairs, both largest first, and then by first pair. A filter
+  changes neither their order, nor that of their pairs.
+- A reason is the first of the three that fits. Of two rules of the same kind, neither is more
+  specific. The less specific rule "changes sign" by its own values, even if groups differ as well.
+- At 80 columns, a strip is whole for up to 20 weights. A longer one shows those around the chosen
+  weight, with `…` at each end that's cut.
+- Enter on a cause chooses its tightest weight if fewer weights tighten than loosen, and otherwise its
+  loosest. Esc from one of its pairs keeps the weight that's chosen, as it does on the way to any list.
+- The filter keeps a whole cause if it would keep one of its pairs in Flips, or if a rule that wins
+  for it in some weight matches by its own names, with their @. A group's letters don't count for that.
+- Causes are found when their list is first shown, so they don't slow the start.
