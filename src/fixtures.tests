@@ -26,12 +26,74 @@ pub fn weight_of(rules: Str, name: Str = "Regular") -> Weight {
   for letter in ["T", "Tcaron"] { weight.first_groups.add("T", letter) }
   for letter in ["o", "e", "c"] { weight.second_groups.add("o", letter) }
   weight.second_groups.add("v", "v")
+  add_rules(edit weight, rules)
+  weight
+}
+
+fn add_rules(edit weight: Weight, rules: Str) {
   for entry in rules.split(',') {
     (names, some(amount)) = entry.cut_last(' ') else continue
     weight.rules[rule_of(names)] = amount.to_float() else panic("a rule ends with its amount")
   }
+}
 
+// Reads groups such as "T Tcaron, f". Each is called by its first letter.
+fn groups_of(text: Str) -> Groups {
+  var built = Groups.new()
+  for group in text.split(',') {
+    letters = group.words().list()
+    for letter in letters { built.add(letters[0], letter) }
+  }
+
+  built
+}
+
+// A weight whose groups have accented letters, unless it's given others for the second side.
+pub fn accented(name: Str, rules: Str, seconds: Str = "o odieresis, i idieresis, n") -> Weight {
+  var weight = Weight {
+    name,
+    first_groups: groups_of("T Tcaron, f"),
+    second_groups: groups_of(seconds),
+  }
+
+  add_rules(edit weight, rules)
   weight
+}
+
+pub fn three_weights(light: Str, regular: Str, bold: Str) -> List<Weight> {
+  [accented("Light", light), accented("Regular", regular), accented("Bold", bold)]
+}
+
+// Bold lacks an exception that the others have.
+pub fn forgotten_exception() -> List<Weight> {
+  three_weights("@f @i -10, f idieresis 40", "@f @i -10, f idieresis 50", "@f @i -10")
+}
+
+// Bold has odieresis in another group.
+pub fn misplaced_letter() -> List<Weight> {
+  rules = "@T @o -60, @T @n 10"
+  [accented("Light", rules), accented("Regular", rules), accented("Bold", rules, "o, n odieresis")]
+}
+
+// Bold's rule has lost its minus sign, and exceptions take two of its pairs.
+pub fn lost_minus_sign() -> List<Weight> {
+  three_weights("@T @o -40", "@T @o -50, Tcaron o -50", "@T @o 40, T o 0")
+}
+
+// Regular has a zero for one pair, and no rule for the rest.
+pub fn zero_and_no_rule() -> List<Weight> { three_weights("@T @o -20", "T o 0", "@T @o 20") }
+
+// Light and Bold, with no groups.
+pub fn ungrouped(light: Str, bold: Str) -> List<Weight> {
+  [("Light", light), ("Bold", bold)].map(((name, rules)) => {
+    var weight = Weight { name }
+    add_rules(edit weight, rules)
+    weight
+  })
+}
+
+pub fn large_and_small_swings() -> List<Weight> {
+  ungrouped("A V -0.1, L A 30, A T -30, T o -80, V a -90", "A V 0.2, L A -30, A T 30, T o 5, V a 0")
 }
 
 // A weight to generate. It has few names and amounts, so that rules often meet, and its groups have

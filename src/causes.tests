@@ -1,0 +1,104 @@
+import ./fixtures {
+  SmallWeight, all_pairs, plain_spacing, plain_winner, small_letters, three_weights, ungrouped,
+  wide_letters, wide_weights,
+}
+
+// Returns each cause's swing and pairs.
+fn listed(take weights: List<Weight>) -> List<Text> {
+  loaded = Family.new(weights)
+  find(loaded).map(cause => {
+    "{cause.flip.swing}: {cause.pairs.map(id => "{loaded.pair(id)}").join(", ")}"
+  })
+}
+
+fn flips_of(take weights: List<Weight>) -> List<Flip> {
+  find(Family.new(weights)).map(cause => cause.flip)
+}
+
+fn Extreme.parts(self) -> (Int, F64, Text) { (@weight_index, @spacing, "{@rule}") }
+
+test "an exception makes a cause of its own, even if it changes nothing" {
+  expect listed(fixtures.lost_minus_sign()) == ["90: T odieresis, Tcaron odieresis", "90: Tcaron o"]
+  expect flips_of(fixtures.lost_minus_sign())[1].tightest.parts() == (1, -50.0, "Tcaron o")
+}
+
+test "a zero rule differs from no rule" {
+  expect listed(fixtures.zero_and_no_rule())
+    == ["40: T odieresis, Tcaron o, Tcaron odieresis", "40: T o"]
+}
+
+test "causes go by swing, and then by first pair" {
+  expect listed(fixtures.large_and_small_swings()) == ["85: T o", "60: A T", "60: L A", "0.3: A V"]
+}
+
+test "swings are rounded before they're compared, and none is too small to list" {
+  expect listed(
+    ungrouped(
+      "A A -0.001, B B -0.15, C C -0.1, D D -0.5",
+      "A A 0.001, B B 0.146, C C 0.2, D D 0.505",
+    )
+  ) == ["1.01: D D", "0.3: B B", "0.3: C C", "0: A A"]
+}
+
+test "of two weights that tie, the earlier is the tightest or the loosest" {
+  expect flips_of(three_weights("A V 5", "A V -5", "A V -5"))[0].tightest.weight_index == 1
+  expect flips_of(three_weights("A V -5", "A V 5", "A V 5"))[0].loosest.weight_index == 1
+}
+
+// The model: what the designer would say of one pair, from its spacing in each weight.
+fn plain_flip(weights: [Weight], pair: Pair) -> Flip {
+  var low = 0, high = 0
+  spacings = weights.map(weight => plain_spacing(weight, pair))
+  for at, spacing in spacings {
+    if spacing < spacings[low] { low = at }
+    if spacing > spacings[high] { high = at }
+  }
+
+  [tightest, loosest] = [low, high].map(at => Extreme {
+    weight_index: at,
+    rule: plain_winner(weights[at], pair) else panic("the pair flips"),
+    spacing: spacings[at],
+  }) else panic("there are two")
+
+  swing = (spacings[high] - spacings[low]).to_fixed(2).to_float() else panic("it's a number")
+  Flip { tightest, loosest, swing }
+}
+
+fn expect_plain_causes(weights: [Weight], letters: [Text]) {
+  flipping = all_pairs(letters).filter(pair => {
+    amounts = weights.map(weight => plain_spacing(weight, pair))
+    amounts.any(one => amounts.any(other => one * other < 0.0))
+  })
+
+  var expected = List<List<Pair>>()
+  for pair in flipping {
+    at = expected.find_where(pairs => {
+      weights.all(weight => plain_winner(weight, pairs[0]) == plain_winner(weight, pair))
+    })
+
+    if at is some(known) { expected[known].push(pair) } else { expected.push([pair]) }
+  }
+
+  // The sort is stable, so ties stay in order of first pair.
+  expected.sort_by(pairs => (-plain_flip(weights, pairs[0]).swing, -pairs.size))
+
+  loaded = Family.new(weights)
+  found = find(loaded)
+  expect found.map(cause => cause.pairs.map(id => loaded.pair(id))) == expected
+  for at, cause in found {
+    for pair in expected[at] {
+      expect cause.winners == weights.map(weight => plain_winner(weight, pair))
+      expect cause.flip == plain_flip(weights, pair)
+    }
+  }
+}
+
+test "causes agree with judging each pair alone, though groups differ by weight" (
+  smalls: List<SmallWeight>,
+) {
+  expect_plain_causes(smalls.map(small => small.build()), small_letters)
+}
+
+test "causes agree with judging each pair alone, though letters differ by weight" (seed: u32) {
+  expect_plain_causes(wide_weights(seed), wide_letters)
+}
