@@ -10,14 +10,21 @@ pub data Cause { winners: Winners, pairs: List<PairId>, flip: Flip }
 
 // How a cause's pairs flip. This is worked out from their winners alone, so it holds for them all.
 pub data Flip {
+  strip: List<Direction>,
   tightest: Extreme,
   loosest: Extreme,
   // This is infinite if the spacings are too far apart for a float.
   swing: F64,
+  reason: Reason,
 }
+
+// What a weight does to a pair.
+pub type Direction = tightens | loosens | zero_rule | no_rule
 
 // The weight in which a cause is tightest, or loosest.
 pub data Extreme { weight_index: Size, rule: Rule, spacing: Amount }
+
+pub type Reason = changes_sign(Rule) | lacks(weight_index: Size, Rule) | groups_differ
 
 // Returns the family's causes, biggest first.
 pub fn find(within: Family) -> List<Frozen<Cause>> {
@@ -45,7 +52,18 @@ fn Flip.new(weights: [Weight], winners: Winners) -> Flip {
   spacings = List.filled_by(weights.size, at => amount_of(weights[at], winners[at]))
   tightest = Extreme.new(winners, spacings, spacings.find_min_by(spacing => spacing))
   loosest = Extreme.new(winners, spacings, spacings.find_max_by(spacing => spacing))
-  Flip { tightest, loosest, swing: swing_between(tightest.spacing, loosest.spacing) }
+  Flip {
+    strip: List.filled_by(weights.size, at => direction_of(winners[at], spacings[at])),
+    tightest,
+    loosest,
+    swing: swing_between(tightest.spacing, loosest.spacing),
+    reason: reason_for(weights, tightest, loosest),
+  }
+}
+
+fn direction_of(winner: Rule?, spacing: Amount) -> Direction {
+  if winner is none { return :no_rule }
+  if spacing < 0.0 { :tightens } else if spacing > 0.0 { :loosens } else { :zero_rule }
 }
 
 fn amount_of(weight: Weight, winner: Rule?) -> Amount {
@@ -62,4 +80,24 @@ fn Extreme.new(winners: Winners, spacings: [Amount], position: Int?) -> Extreme 
 fn swing_between(lowest: Amount, highest: Amount) -> F64 {
   hundredths = (highest - lowest) * 100.0
   hundredths.round_to(8).round() / 100.0
+}
+
+fn reason_for(weights: [Weight], tightest: Extreme, loosest: Extreme) -> Reason {
+  if tightest.rule == loosest.rule { return :changes_sign(tightest.rule) }
+  if tightest.rule.strength() == loosest.rule.strength() { return :groups_differ }
+
+  (specific, general) = if tightest.rule.strength() > loosest.rule.strength() {
+    (tightest, loosest)
+  } else {
+    (loosest, tightest)
+  }
+
+  if weights[tightest.weight_index].rules.get(general.rule) is some(low)
+      and weights[loosest.weight_index].rules.get(general.rule) is some(high)
+      and low < 0.0 < high {
+    return :changes_sign(general.rule)
+  }
+
+  if weights[general.weight_index].rules.has(specific.rule) { return :groups_differ }
+  :lacks(general.weight_index, specific.rule)
 }

@@ -1,6 +1,6 @@
 import ./fixtures {
-  SmallWeight, all_pairs, plain_spacing, plain_winner, small_letters, three_weights, ungrouped,
-  wide_letters, wide_weights,
+  SmallWeight, accented, all_pairs, plain_spacing, plain_winner, rule_of, small_letters,
+  three_weights, ungrouped, wide_letters, wide_weights,
 }
 
 // Returns each cause's swing and pairs.
@@ -45,6 +45,84 @@ test "of two weights that tie, the earlier is the tightest or the loosest" {
   expect flips_of(three_weights("A V -5", "A V 5", "A V 5"))[0].loosest.weight_index == 1
 }
 
+fn reasons_of(take weights: List<Weight>) -> List<Reason> {
+  flips_of(weights).map(flip => flip.reason)
+}
+
+test "a strip tells a zero of either sign from no rule" {
+  weights = ["A V -5", "A V 0", "A V -0.0", "", "A V 0.001"].map(rules => accented("W", rules))
+  expect flips_of(weights)[0].strip == [:tightens, :zero_rule, :zero_rule, :no_rule, :loosens]
+}
+
+test "a rule that changes sign is blamed, even where an exception hides it" {
+  expect reasons_of(fixtures.lost_minus_sign())
+    == List.filled(2, Reason.changes_sign(rule_of("@T @o")))
+}
+
+test "a weight lacks an exception, whether that tightens or loosens" {
+  expect reasons_of(fixtures.forgotten_exception()) == [:lacks(2, rule_of("f idieresis"))]
+  expect reasons_of(three_weights("@f @i 10", "", "f i -5")) == [:lacks(0, rule_of("f i"))]
+}
+
+test "a hidden rule doesn't change sign if it's zero, or loosens in both weights" {
+  rules = each("@f @n 0, f n -5", "@f @n 20, f n -5")
+  expect reasons_of(three_weights(rules, "", "@f @n 10")) == [:lacks(2, rule_of("f n"))]
+  expect reasons_of(three_weights("@f @n 20, f n -5", "", "@f @n -20, f @n 10"))
+    == [:lacks(2, rule_of("f n"))]
+}
+
+test "a letter and a group is more specific than a group and a letter" {
+  expect reasons_of(three_weights("f @n -5", "", "@f n 5")) == [:lacks(2, rule_of("f @n"))]
+}
+
+test "groups differ if the rules are of one kind, or the more specific is in both weights" {
+  expect reasons_of(fixtures.misplaced_letter()) == [:groups_differ]
+  rules = "T @o -60, @T @n 10"
+  expect reasons_of([accented("Light", rules, "o c"), accented("Bold", rules, "o, n c")])
+    == [:groups_differ]
+}
+
+// The kinds of rule, from the most specific to the least.
+const kinds = ["letter letter", "letter group", "group letter", "group group"]
+
+fn is_more_specific(one: Rule, other: Rule) -> Bool {
+  places = [one, other].map(rule => {
+    kind = [rule.first, rule.second].map(side => if side is :group(_) { "group" } else { "letter" })
+    kinds.find(kind.join(" ")) else panic("those are all the kinds")
+  })
+
+  places[0] < places[1]
+}
+
+// The ticket's three reasons, tried in its order.
+fn plain_reason(weights: [Weight], tightest: Extreme, loosest: Extreme) -> Reason {
+  both_ways = [(tightest, loosest), (loosest, tightest)]
+  for (one, other) in both_ways {
+    in_tightest = weights[tightest.weight_index].rules.get(one.rule) else 0.0
+    in_loosest = weights[loosest.weight_index].rules.get(one.rule) else 0.0
+    if one.rule == other.rule
+        or (is_more_specific(other.rule, one.rule) and in_tightest < 0.0 and in_loosest > 0.0) {
+      return :changes_sign(one.rule)
+    }
+  }
+
+  for (one, other) in both_ways {
+    if is_more_specific(one.rule, other.rule)
+        and not weights[other.weight_index].rules.has(one.rule) {
+      return :lacks(other.weight_index, one.rule)
+    }
+  }
+
+  :groups_differ
+}
+
+fn plain_direction(weight: Weight, pair: Pair) -> Direction {
+  spacing = plain_spacing(weight, pair)
+  if spacing > 0.0 { return :loosens }
+  if spacing < 0.0 { return :tightens }
+  if plain_winner(weight, pair) is none { :no_rule } else { :zero_rule }
+}
+
 // The model: what the designer would say of one pair, from its spacing in each weight.
 fn plain_flip(weights: [Weight], pair: Pair) -> Flip {
   var low = 0, high = 0
@@ -61,7 +139,8 @@ fn plain_flip(weights: [Weight], pair: Pair) -> Flip {
   }) else panic("there are two")
 
   swing = (spacings[high] - spacings[low]).to_fixed(2).to_float() else panic("it's a number")
-  Flip { tightest, loosest, swing }
+  strip = weights.map(weight => plain_direction(weight, pair))
+  Flip { strip, tightest, loosest, swing, reason: plain_reason(weights, tightest, loosest) }
 }
 
 fn expect_plain_causes(weights: [Weight], letters: [Text]) {

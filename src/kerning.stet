@@ -38,6 +38,11 @@ pub spec fn Rule.beats(self, other: Rule) -> Bool {
   @first is :letter(_) and other.first is :group(_)
 }
 
+// Of two rules that apply to a pair, the stronger wins. Rules of the same kind are equally strong.
+pub fn Rule.strength(self) -> Int {
+  (if @first is :letter(_) { 2 } else { 0 }) + (if @second is :letter(_) { 1 } else { 0 })
+}
+
 pub spec fn Weight.covers(self, rule: Rule, pair: Pair) -> Bool {
   @first_groups.includes(rule.first, pair.first)
     and @second_groups.includes(rule.second, pair.second)

@@ -92,7 +92,7 @@ fn tidied(weight: Weight, candidates: [Rule]) -> Weight {
     if result.rules.has(rule) { is_needed(result, rule) }
   }
 
-  weakest_first = candidates.sorted_by(rule => strength(rule))
+  weakest_first = candidates.sorted_by(rule => rule.strength())
   var tidy = weight
   for at, rule in weakest_first {
     invariant every other: Rule {
@@ -120,7 +120,7 @@ fn remove_if_redundant(edit weight: Weight, rule: Rule) {
 
   claim every pair: Pair { weight.spacing(pair) == (old weight).spacing(pair) }
   claim every weaker: Rule {
-    if strength(weaker) <= strength(rule) and is_needed(old weight, weaker) {
+    if weaker.strength() <= rule.strength() and is_needed(old weight, weaker) {
       is_needed(weight, weaker)
     }
   }
@@ -129,17 +129,13 @@ fn remove_if_redundant(edit weight: Weight, rule: Rule) {
   _ = weight.rules.swap_remove(rule)
 }
 
-fn strength(rule: Rule) -> Int {
-  (if rule.first is :letter(_) { 2 } else { 0 }) + (if rule.second is :letter(_) { 1 } else { 0 })
-}
-
 // True if adding this rule would change a pair. It's false for one that the weight already has.
 fn would_take_effect(weight: Weight, rule: Rule, amount: Amount) -> Bool {
   claim result == not is_idle(weight, rule, amount)
 
   weight.covered_pairs(rule).any(pair => {
     amount != weight.spacing(pair)
-      and weight.rules_for(pair).all(kept => strength(kept) < strength(rule))
+      and weight.rules_for(pair).all(kept => kept.strength() < rule.strength())
   })
 }
 
