@@ -1,15 +1,19 @@
 // What the designer is looking at, and how they can move around. It knows nothing of the screen.
+import ./causes { Cause }
 import ./family { Family, PairId }
 import ./filter
 import ./kerning { Pair, Weight }
 import ./redundancy { Redundant }
 import ./words
 
+const nothing_flips = "No pair is tightened in one weight and loosened in another."
+
 pub table Tab | key: Char | title: Str  | when_empty: Str {
   pairs       | '1'       | "Pairs"     | "This family has no kerned pairs."
   word        | '2'       | "Word"      | "Each pair of neighboring letters in the word will be listed here."
-  flips       | '3'       | "Flips"     | "No pair is tightened in one weight and loosened in another."
+  flips       | '3'       | "Flips"     | nothing_flips
   redundant   | '4'       | "Redundant" | "No exception is redundant."
+  causes      | '5'       | "Causes"    | nothing_flips
 }
 
 // An exception that's redundant in one weight.
@@ -25,7 +29,7 @@ pub spec fn Finding.is_shown_by(self, within: Family, pair: Pair) -> Bool {
   }
 }
 
-pub type Rows = pairs(List<PairId>) | exceptions(List<Finding>)
+pub type Rows = pairs(List<PairId>) | exceptions(List<Finding>) | causes(List<Frozen<Cause>>)
 
 // A filter can only leave rows out. With no filter, the whole list is there.
 pub spec fn is_filtered<T: Exact>(listed: [T], whole: [T], query: Str) -> Bool {
@@ -49,6 +53,7 @@ pub spec fn Rows.is_list_for(
     :word => self is :pairs(_)
     :flips => self is :pairs(ids) and is_filtered(ids, within.flipping, query)
     :redundant => self is :exceptions(listed) and is_filtered(listed, findings, query)
+    :causes => self is :causes(_)
   }
 }
 
@@ -56,6 +61,8 @@ pub spec fn Rows.is_list_for(
 pub type App {
   pub readonly family: Frozen<Family>,
   findings: Frozen<List<Finding>>,
+  // These aren't found until their list is shown, so that they don't slow the start.
+  known_causes: Frozen<List<Frozen<Cause>>>? = none,
   pub readonly tab: Tab = :pairs,
   pub readonly weight_index: Size = 0,
   pub readonly query: Text = "",
@@ -172,12 +179,19 @@ fn App.show_list(edit self, tab: Tab, take query: Text, take word: Text) {
     :redundant => :exceptions(@findings.filter(finding => {
       filter.accepts_rule(@family.weights[finding.weight_index], finding.exception.rule, query)
     }))
+    :causes => :causes(@all_causes().value)
   })
 
   @tab = tab
   @query = query
   @word = word
   @selected = 0
+}
+
+fn App.all_causes(edit self) -> Frozen<List<Frozen<Cause>>> {
+  found = @known_causes else Frozen.of(causes.find(@family.value))
+  @known_causes = found
+  found
 }
 
 fn other_pairs(within: Family, weight: Weight, pair: Pair) -> List<PairId> {
@@ -219,6 +233,7 @@ pub fn App.selected_pair(self) -> (Pair, Size)? {
       pair = covered.first_where(one => weight.winner(one) == rule) else try covered.first()
       (pair, finding.weight_index)
     }
+    :causes(_) => none
   }
 }
 

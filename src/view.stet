@@ -2,6 +2,7 @@
 import extra/term_ui as ui
 import extra/tui { Style }
 import ./app { App, Tab }
+import ./cause_table
 import ./exception_table
 import ./filter
 import ./help
@@ -40,7 +41,8 @@ pub fn show(edit state: App) {
 
 fn lists(edit state: App, width: Size) {
   ui.row(gap: 1, () => {
-    for tab in Tab.all { tab_label(edit state, tab) }
+    // These have no gap besides their own padding, so that the weight fits on a narrow screen.
+    ui.row(() => for tab in Tab.all { tab_label(edit state, tab) })
 
     // The redundant exceptions of every weight are listed together.
     if state.tab is not :redundant { weight_label(state) }
@@ -59,9 +61,10 @@ fn lists(edit state: App, width: Size) {
   if state.tab is :word { missing_letters(state) }
   ui.separator()
   state.selected = match state.rows.value {
-    :pairs([]) | :exceptions([]) => return ui.text(why_empty(state), style: muted)
+    :pairs([]) | :exceptions([]) | :causes([]) => return ui.text(why_empty(state), style: muted)
     :pairs(pairs) => pair_table.show("pairs", state, pairs, state.selected, width)
     :exceptions(findings) => exception_table.show(state, findings, width)
+    :causes(listed) => cause_table.show(state, listed, width)
   }
 
   if state.selected_pair() is not none and ui.is_pressed(:enter, help: "open") {
@@ -80,6 +83,7 @@ fn row_count(state: App) -> Text {
   match state.rows.value {
     :pairs(pairs) => pairs.size.with_noun("pair", "pairs")
     :exceptions(findings) => findings.size.with_noun("exception", "exceptions")
+    :causes(listed) => listed.size.with_noun("cause", "causes")
   }
 }
 
