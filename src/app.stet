@@ -179,7 +179,10 @@ fn App.show_list(edit self, tab: Tab, take query: Text, take word: Text) {
     :redundant => :exceptions(@findings.filter(finding => {
       filter.accepts_rule(@family.weights[finding.weight_index], finding.exception.rule, query)
     }))
-    :causes => :causes(@all_causes().value)
+    :causes => {
+      all = @all_causes()
+      :causes(filter.kept_causes(@family.value, all.value, query))
+    }
   })
 
   @tab = tab

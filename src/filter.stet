@@ -1,5 +1,6 @@
 // Filters pairs by their letters' names. One term matches either letter, and two terms match the
 // first letter and the second.
+import ./causes { Cause }
 import ./family { Family, PairId }
 import ./groups { Groups, Side }
 import ./kerning { Rule, Weight }
@@ -63,5 +64,34 @@ pub fn accepts_rule(weight: Weight, rule: Rule, query: Str) -> Bool {
 }
 
 fn matches_side(term: Str, within: Groups, side: Side) -> Bool {
-  matches(term, "{side}") or within.letters(side).any(letter => matches(term, letter))
+  matches_name(term, side) or within.letters(side).any(letter => matches(term, letter))
 }
+
+// Keeps a cause whole if one of its pairs matches, or one of its winners does by its own names.
+pub fn kept_causes(within: Family, among: [Frozen<Cause>], query: Str) -> List<Frozen<Cause>> {
+  terms = query.words().list()
+  match terms.map(term => matching_letters(within, term)) {
+    [] => among
+    [either] => among.filter(cause => {
+      cause.pairs.any(id => either[id.first] or either[id.second])
+        or has_winner(
+          cause.value,
+          rule => matches_name(terms[0], rule.first) or matches_name(terms[0], rule.second),
+        )
+    })
+    [firsts, seconds] => among.filter(cause => {
+      cause.pairs.any(id => firsts[id.first] and seconds[id.second])
+        or has_winner(
+          cause.value,
+          rule => matches_name(terms[0], rule.first) and matches_name(terms[1], rule.second),
+        )
+    })
+    else => []
+  }
+}
+
+fn has_winner(cause: Cause, is_wanted: fn(Rule) -> Bool) -> Bool {
+  cause.winners.any(winner => winner is some(rule) and is_wanted(rule))
+}
+
+fn matches_name(term: Str, side: Side) -> Bool { matches(term, "{side}") }

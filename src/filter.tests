@@ -55,3 +55,43 @@ test "a rule matches by its groups and their letters" {
   expect accepts_rule(weight_of(""), rule_of("T @o"), each("", "T", "e", "T e", "T @o"))
   expect not accepts_rule(weight_of(""), rule_of("T @o"), each("Tcaron", "e T", "T v", "T e e"))
 }
+
+// Returns the first pair of each cause that's kept.
+fn kept(take weights: List<Weight>, query: Str) -> List<Text> {
+  sample = Family.new(weights)
+  kept_causes(sample, causes.find(sample), query).map(cause => "{sample.pair(cause.pairs[0])}")
+}
+
+test "a cause matches by any rule that wins for it, but not by one that's only overridden" {
+  weights = fixtures.three_weights("T n -5, @T @n -9", "T @n 0", "T n 5, Tcaron n 0")
+  expect kept(weights, each("T @n", "@n", "* @", "*@")) == ["T n"]
+  expect kept(weights, each("@T", "@T @n", "@n T", "T @n n")).is_empty()
+}
+
+test "a cause doesn't match by its rule's other letters, or by half a pair and half a rule" {
+  expect kept(fixtures.lost_minus_sign(), "odieresis") == ["T odieresis"]
+  expect kept(fixtures.lost_minus_sign(), "@T odieresis").is_empty()
+}
+
+test "a filter keeps the causes that have a pair that it keeps, or a rule that it names" (
+  seed: u32,
+) {
+  sample = Family.new(wide_weights(seed))
+  all = causes.find(sample)
+  for query in ["", " ", "T", "@", "@T", "*.", "a T", "@ @", "T @", "@a *", "T T T"] {
+    in_flips = pairs(sample, sample.flipping, query)
+    expected = all.filter(cause => {
+      // A rule matches as a pair would whose letters had its names.
+      names = cause.winners.filter_map(rule => rule).map(rule => "{rule}")
+      cause.pairs.any(id => in_flips.has(id)) or names.any(rule => {
+        pair = fixtures.pair_of(rule)
+        var weight = Weight { name: "Names" }
+        weight.rules[Rule { first: :letter(pair.first), second: :letter(pair.second) }] = 1.0
+        named = Family.new([weight])
+        not pairs(named, named.kerned, query).is_empty()
+      })
+    })
+
+    expect kept_causes(sample, all, query) == expected
+  }
+}

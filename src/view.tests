@@ -384,6 +384,16 @@ test "what's under the list follows the selected cause" {
     == ["Tightest Regular -50 Tcaron o", "Loosest Bold +40 @T @o", "Reason @T @o changes sign"]
 }
 
+test "the filter keeps a cause whole, by one of its pairs or by a rule" {
+  state = app_of(fixtures.lost_minus_sign())
+  rows = rows_after("5/Tcaron odieresis", state)
+  expect rows[1] == "Filter: Tcaron odieresis 1 cause"
+  expect table_of(rows) == ["90 2 T odieresis --+ @T @o changes sign"]
+  expect table_of(rows_after("/@T @o\r5", state)) == table_of(rows_after("5", state))
+  expect rows_after("5/@o @T", state)[3] == "Nothing here matches the filter."
+  expect rows_after("5/@o @T{escape}", state) == rows_after("5", state)
+}
+
 test "a strip shows a zero and no rule differently" {
   expect table_of(rows_after("5", app_of(fixtures.zero_and_no_rule())))
     == ["40 3 T odieresis -·+ @T @o changes sign", "40 1 T o -0+ @T @o changes sign"]
