@@ -72,6 +72,8 @@ pub type App {
   pub is_help_open: Bool = false,
   pub readonly rows: Frozen<Rows>,
   pub selected: Size = 0,
+  // Its pairs are on the screen, until one of them is opened.
+  pub readonly opened_cause: CausePage? = none,
   // Each of these was opened from the one before it. The last is on the screen.
   pub readonly opened: List<Page> = [],
 }
@@ -80,6 +82,9 @@ pub type App {
   claim @rows.value.is_list_for(@tab, @family.value, @findings.value, @query)
   claim every page in @opened { page.is_true_of(@family.value) }
   claim if @opened.last() is some(page) { page.weight_index == @weight_index }
+
+// An opened cause. `selected` is a row of its pairs.
+pub data CausePage { cause: Frozen<Cause>, selected: Size = 0 }
 
 // An opened pair. `others` are the other pairs that its winning rule governs in that weight.
 pub data Page { pair: Pair, weight_index: Size, others: Frozen<List<PairId>>, selected: Size = 0 }
@@ -146,6 +151,7 @@ pub fn App.step_weight(edit self, step: Int) {
 
 pub fn App.choose_tab(edit self, tab: Tab) {
   @opened.clear()
+  @opened_cause = none
   if tab == @tab { return }
   @is_typing = false
   @show_list(tab, @query, @word)
@@ -240,10 +246,35 @@ pub fn App.selected_pair(self) -> (Pair, Size)? {
   }
 }
 
+pub fn App.can_open_selected(self) -> Bool {
+  @selected_cause() is not none or @selected_pair() is not none
+}
+
+fn App.selected_cause(self) -> Frozen<Cause>? {
+  :causes(listed) = @rows.value else return none
+  listed.get(@selected)
+}
+
 pub fn App.open_selected(edit self) {
+  if @selected_cause() is some(cause) {
+    @choose_weight(cause.flip.suspect())
+    @opened_cause = CausePage { cause }
+    return
+  }
+
   (pair, weight_index) = @selected_pair() else return
   @choose_weight(weight_index)
   @open(pair)
+}
+
+pub fn App.select_in_cause(edit self, row: Size) {
+  edit page = @opened_cause else panic("a cause is open")
+  page.selected = row
+}
+
+pub fn App.open_in_cause(edit self) {
+  page = @opened_cause else panic("a cause is open")
+  @open(@family.pair(page.cause.pairs[page.selected]))
 }
 
 pub fn App.select_other(edit self, row: Size) {
@@ -256,8 +287,9 @@ pub fn App.open_other(edit self) {
   @open(@family.pair(page.others[page.selected]))
 }
 
-// Returns to the pair before, in the weight that it was showing, or else to the list.
+// Returns to the pair before, in the weight that it was showing, or else to the opened cause, or
+// else to the list.
 pub fn App.go_back(edit self) {
-  _ = @opened.pop()
+  if @opened.pop() is none { @opened_cause = none }
   if @opened.last() is some(page) { @weight_index = page.weight_index }
 }

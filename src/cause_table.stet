@@ -80,6 +80,10 @@ fn mark(direction: Direction) -> Run {
   }
 }
 
+pub fn full_reason(cause: Cause, weights: [Weight]) -> Text {
+  describe(cause.flip.reason, weights.map(weight => weight.name))
+}
+
 fn describe(reason: Reason, weight_names: [Text]) -> Text {
   match reason {
     :changes_sign(rule) => "{rule} changes sign"
@@ -104,7 +108,7 @@ fn details(weights: [Weight], cause: Cause) {
   ui.separator()
   extreme_line("Tightest", weights, cause.flip.tightest)
   extreme_line("Loosest", weights, cause.flip.loosest)
-  detail_line("Reason", [Run { text: describe(cause.flip.reason, weights.map(one => one.name)) }])
+  detail_line("Reason", [Run { text: full_reason(cause, weights) }])
 }
 
 fn extreme_line(title: Str, weights: [Weight], extreme: Extreme) {

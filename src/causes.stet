@@ -61,6 +61,14 @@ fn Flip.new(weights: [Weight], winners: Winners) -> Flip {
   }
 }
 
+// Returns the weight that most likely has to be mended, which is the one that goes against the
+// rest.
+pub fn Flip.suspect(self) -> Size {
+  tightening = @strip.count(direction => direction is :tightens)
+  loosening = @strip.count(direction => direction is :loosens)
+  if tightening < loosening { @tightest.weight_index } else { @loosest.weight_index }
+}
+
 fn direction_of(winner: Rule?, spacing: Amount) -> Direction {
   if winner is none { return :no_rule }
   if spacing < 0.0 { :tightens } else if spacing > 0.0 { :loosens } else { :zero_rule }

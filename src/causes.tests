@@ -82,6 +82,21 @@ test "groups differ if the rules are of one kind, or the more specific is in bot
     == [:groups_differ]
 }
 
+test "the suspect is the tightest weight only if fewer weights tighten than loosen" {
+  for (amounts, suspect) in [
+    ("5 -5 9", 1),
+    ("-5 5 -9", 1),
+    ("-5 5", 1),
+    ("5 -5", 0),
+    ("-5 0 0 5", 3),
+    ("0 -5 0 0 5 9", 1),
+    ("-5 -9 1 2 3", 1),
+  ] {
+    weights = amounts.words().map(amount => accented("W", "A V {amount}"))
+    expect flips_of(weights + [accented("Unkerned", "")])[0].suspect() == suspect
+  }
+}
+
 // The kinds of rule, from the most specific to the least.
 const kinds = ["letter letter", "letter group", "group letter", "group group"]
 

@@ -2,6 +2,7 @@
 import extra/term_ui as ui
 import extra/tui { Style }
 import ./app { App, Tab }
+import ./cause_page
 import ./cause_table
 import ./exception_table
 import ./filter
@@ -19,8 +20,17 @@ table Input | title: Str | key: Char | hint: Str {
 // This runs again after every key, so it changes the state only in answer to one.
 pub fn show(edit state: App) {
   ui.with_size((width, height) => {
-    pair = state.opened.last()?.pair else return lists(edit state, width)
-    ui.component("page {state.opened.size}", () => pair_page.show(edit state, pair, width, height))
+    if state.opened.last()?.pair is some(pair) {
+      ui.component(
+        "page {state.opened.size}",
+        () => pair_page.show(edit state, pair, width, height),
+      )
+    } else if state.opened_cause is not none {
+      ui.component("cause", () => cause_page.show(edit state, width))
+    } else {
+      return lists(edit state, width)
+    }
+
     if ui.is_pressed(:escape, help: "back") { state.go_back() }
   })
 
@@ -67,9 +77,7 @@ fn lists(edit state: App, width: Size) {
     :causes(listed) => cause_table.show(state, listed, width)
   }
 
-  if state.selected_pair() is not none and ui.is_pressed(:enter, help: "open") {
-    state.open_selected()
-  }
+  if state.can_open_selected() and ui.is_pressed(:enter, help: "open") { state.open_selected() }
 }
 
 fn missing_letters(state: App) {
