@@ -1,8 +1,8 @@
 # Kerning Pair Explorer
 
 Looks up the spacing between any two letters of a font family, and shows which group rule or
-exception supplies it in each weight. It also lists the exceptions that change nothing, and the pairs
-whose direction flips between weights.
+exception supplies it in each weight. It also lists the exceptions that change nothing, the pairs
+whose direction flips between weights, and the causes of those flips.
 
     stet build
     tmp/main sample                                            # a folder of UFOs
@@ -36,18 +36,47 @@ In the sample, press `/`, type `T odieresis` and press Enter twice:
 
 | Key | What it does |
 |-|-|
-| `1` `2` `3` `4` | Lists the kerned pairs, your word's pairs, the flips or the redundant exceptions |
+| `1` `2` `3` `4` `5` | Lists the kerned pairs, your word's pairs, the flips, the redundant exceptions or the causes of flips |
 | `w` | Type a word |
 | `/` | Filter by the start of a name: `T` for either letter, or `T o` for the first and the second. `*` is any name, and `*caron` any that contains caron. Two full names find a pair even if it isn't kerned |
 | Up, Down | Move, as do Page Up, Page Down, Home and End |
 | Left, Right | Choose a weight |
-| Enter | Finish typing, or open a pair. There, Tab goes to the other pairs that its rule governs |
+| Enter | Finish typing, or open a cause or a pair. In a pair, Tab goes to the other pairs that its rule governs |
 | Esc | Go back, or clear what you typed |
 | `?`, `q` | Help, and quit |
 
 In a list, `@T` is a group, `*` marks a spacing that an exception supplies, and `·` means no rule.
 Any one redundant exception can be removed. To remove several, keep those marked `!`, and begin with
 those marked `^`.
+
+## Causes
+A cause is all the flipping pairs that have the same winning rule in each weight, so mending its rule
+moves them all. Its swing is its highest spacing, in its loosest weight, less its lowest, in its
+tightest. The biggest swing comes first. In the sample, press `5`:
+
+      Swing Pairs First pair              Strip Reason
+         20     3 r v                     -0+   r @v changes sign
+         15     3 L A                     ++-   L @A changes sign
+    ─────────────────────────────────────────────────────────────
+    Tightest  Light  -5  r @v
+    Loosest   Bold  +15  r @v
+    Reason    r @v changes sign
+
+The strip has a character for each weight, in order: `-` tightens, `+` loosens, `0` is a zero rule
+and `·` is no rule. So `-----+---` looks like a slip, and `---0+++++` like a design. The chosen
+weight's is bold and underlined, and `…` shows where a strip is cut.
+
+The reason compares the rules that win in the tightest weight and the loosest. It's the first that fits:
+
+| Reason | What it means |
+|-|-|
+| `@V @a` changes sign | That rule wins in both. Or it's the less specific of the two, and is itself negative in the tightest weight and positive in the loosest |
+| Bold lacks `f idieresis` | That's the more specific of the two, and Bold, the other weight, has no such rule |
+| groups differ | One of the pair's letters isn't in the same group in both weights |
+
+Enter lists a cause's pairs, in the weight that most likely needs mending: the tightest if fewer
+weights tighten than loosen, and otherwise the loosest. The filter keeps a whole cause if one of its
+pairs matches, or one of its winning rules does by its own names, as in `@T @o`.
 
 ## What's proved
 For any groups and rules, once they're loaded:

@@ -512,6 +512,14 @@ test "the other keys work on an opened cause as they do on an opened pair" {
   expect rows_after("5\r?{escape}", state) == rows_after("5\r", state)
 }
 
+test "the help explains the causes, their strip and their reasons, all on a standard screen" {
+  rows = rows_after("2?")
+  expect shows(rows, "1 2 3 4 5 choose a list") and shows(rows, "Causes gathers the flips")
+  expect shows(rows, "strip: - + 0 · by weight: tightens, loosens, zero rule, no rule")
+  expect ["changes sign", "lacks", "groups differ", "escape close"].all(text => shows(rows, text))
+  expect not shows(rows, "…")
+}
+
 type WeightCount = Int where 2 <= it <= 40
 
 test "a strip has the chosen weight standing out, and is whole or shows where it's cut" (

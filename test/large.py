@@ -67,6 +67,11 @@ os.close(terminal)
 try:
     expect("", "3,000,000 pairs")
     expect("3", "30,000 pairs")
+    expect("5", "300 causes")
+    expect("/@299 @0\r", "1 cause")
+    expect("\r", "100 pairs")
+    expect("\r", "Rules in W8")
+    expect("5/" + "\x7f" * 7 + "\r", "300 causes")
     expect("4", "27,000 exceptions")
     expect("/g299 g\r", "90 exceptions")
     expect("1", "10,000 pairs")
