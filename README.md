@@ -93,7 +93,13 @@ For any groups and rules, once they're loaded:
 - Removing all that have a `^`, and then just some of the unmarked ones, changes no pair.
 - The reason given for a redundant exception is true. "Same as" has exactly the rules that would take
   over its pairs, each once, and they all have its value.
-- A filter never brings anything into Flips or Redundant that doesn't belong there.
+- With no filter, every pair in Flips is in exactly one cause, and no other pair is in any. Two of them
+  share a cause exactly when they have the same winning rules. Causes go by swing, then by number of
+  pairs, then by first pair, and a cause's pairs are in order of name.
+- A cause's strip, its reason, and its tightest and loosest weights, with their spacings and rules, are
+  true of every one of its pairs. Its swing comes from those two spacings.
+- A filter never brings anything into Flips, Redundant or Causes that doesn't belong there, and never
+  changes a cause.
 - The pair that's chosen to show a redundant exception is one that it governs in its weight, or
   failing that, one that it covers. There's none only if it covers no pair.
 
@@ -109,10 +115,12 @@ say that an answer is right if there is one, and don't rule out a crash or runni
   That a zipped weight is never silently left out is tested on generated folders. Which links are
   refused, and what's said of them, is tested on the built program.
   The test fonts are made up, and none came from a font editor.
-- Which rows a filter keeps. For pairs, that's compared with a plain model on generated families.
+- Working out a swing from its two spacings, which reason is given if more than one is true, and the
+  weight that Enter chooses for a cause. The first two are compared with a plain model.
+- Which rows a filter keeps. For pairs and causes, that's compared with a plain model on generated families.
 - That a `^` is only given where it's needed.
-- Spelling a word, what each key does, including that Enter opens the chosen pair, and all that's
-  drawn. The count and the rows of an opened pair's other pairs are compared with a plain model.
+- Spelling a word, what each key does, including that Enter opens the chosen pair or cause, and all
+  that's drawn. The count and the rows of an opened pair's other pairs are compared with a plain model.
 
 The program can't change a file: package.stet lets it only read what you name, which is enforced as
 it runs.

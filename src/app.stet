@@ -53,7 +53,7 @@ pub spec fn Rows.is_list_for(
     :word => self is :pairs(_)
     :flips => self is :pairs(ids) and is_filtered(ids, within.flipping, query)
     :redundant => self is :exceptions(listed) and is_filtered(listed, findings, query)
-    :causes => self is :causes(_)
+    :causes => self is :causes(listed) and is_filtered(listed, causes.find(within), query)
   }
 }
 
@@ -79,6 +79,7 @@ pub type App {
 }
   claim @weight_index < @family.weights.size
   claim @findings.value == findings_in(@family.weights)
+  claim if @known_causes is some(known) { known.value == causes.find(@family.value) }
   claim @rows.value.is_list_for(@tab, @family.value, @findings.value, @query)
   claim every page in @opened { page.is_true_of(@family.value) }
   claim if @opened.last() is some(page) { page.weight_index == @weight_index }

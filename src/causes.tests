@@ -40,6 +40,13 @@ test "swings are rounded before they're compared, and none is too small to list"
   ) == ["1.01: D D", "0.3: B B", "0.3: C C", "0: A A"]
 }
 
+type Thousandths = Int where 0 < it <= 32_768_000
+
+test "a swing is what whole thousandths would give" (below: Thousandths, above: Thousandths) {
+  expect swing_between(F64(-below) / 1000.0, F64(above) / 1000.0)
+    == F64((below + above + 5) / 10) / 100.0
+}
+
 test "of two weights that tie, the earlier is the tightest or the loosest" {
   expect flips_of(three_weights("A V 5", "A V -5", "A V -5"))[0].tightest.weight_index == 1
   expect flips_of(three_weights("A V -5", "A V 5", "A V 5"))[0].loosest.weight_index == 1

@@ -20,7 +20,7 @@ pub spec fn PairId.is_before(self, first: Int, second: Int) -> Bool {
   @first < first or (@first == first and @second < second)
 }
 
-fn PairId.pair(self, letters: [Text]) -> Pair {
+pub fn PairId.pair(self, letters: [Text]) -> Pair {
   require @first < letters.size and @second < letters.size
 
   claim never panics

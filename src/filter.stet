@@ -69,6 +69,9 @@ fn matches_side(term: Str, within: Groups, side: Side) -> Bool {
 
 // Keeps a cause whole if one of its pairs matches, or one of its winners does by its own names.
 pub fn kept_causes(within: Family, among: [Frozen<Cause>], query: Str) -> List<Frozen<Cause>> {
+  claim every cause in result { among.has(cause) }
+  claim if query.is_empty() { result == among }
+
   terms = query.words().list()
   match terms.map(term => matching_letters(within, term)) {
     [] => among
