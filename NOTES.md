@@ -1,7 +1,8 @@
 # Notes
 
 ## Open questions
-None.
+- Should the short list have the marks `!` and `^`? Its ticket doesn't name them. It has them, since
+  two of its rows can each be redundant only because of the other, and rule 3 says that I'm told so.
 
 ## What must always hold
 1. The spacing that I see comes from the most specific rule: two letters, then a letter and a group,
@@ -16,13 +17,15 @@ None.
 8. A rule that's shown as a group's really is a group's.
 9. Every pair in Flips belongs to exactly one cause, and no other pair belongs to any.
 10. A cause's swing, strip, rules and reason are true of every one of its pairs.
+11. With no filter, an exception is in the short list exactly when it's redundant in every weight that
+    has it, and it's there once.
 
 ## Other rules
 - A letter and a group beats a group and a letter. An opened pair says when this decided its spacing.
 - The format is UFO 3, with one UFO for each weight.
 - An exception is any rule that names a letter, even one that is in no group. A rule for two groups
   is never listed as redundant.
-- Redundancy is judged by weight, so an exception can be listed for Light while Bold needs it.
+- Redundancy is judged by weight, so the full list can have an exception for Light while Bold needs it.
 - A letter that no weight draws still counts. So a deleted letter that's left in a group has pairs,
   and can keep an exception from being called redundant.
 - Every UFO in a folder is a weight, even an italic.
@@ -76,6 +79,14 @@ None.
   the rest without a `!` were removed, is marked `^`.
 - A redundant zero is "same as" the rules that would take over, even if some of its pairs would be
   left with no rule.
+- Weights have the same exception if it has the same names, whatever its values and its group's letters.
+- In the short list, two reasons are the same if they name the same rules, in any order. The row has
+  the first weight's order.
+- The short list's marks are worked out in the same way as a weight's, but for removing just its own
+  exceptions, each from every weight at once. So they can differ from the full list's.
+- The filter keeps a row of the short list if the exception matches in any weight that has it. It never
+  changes a row's count, reason or mark, and it stays when `a` switches lists.
+- The short list is found when it's first shown, so it doesn't slow the start.
 - A cause is all the flipping pairs that share their winning rules, weight for weight. No rule differs
   from any rule, even a zero. No cause is too small to list, even if its swing rounds to 0.
 - Of two weights that are equally tight, or equally loose, a cause names the earlier.
