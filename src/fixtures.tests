@@ -83,6 +83,25 @@ pub fn lost_minus_sign() -> List<Weight> {
 // Regular has a zero for one pair, and no rule for the rest.
 pub fn zero_and_no_rule() -> List<Weight> { three_weights("@T @o -20", "T o 0", "@T @o 20") }
 
+// T o repeats its group's rule in each weight. Tcaron odieresis does too, except in Bold.
+pub fn one_that_bold_needs() -> List<Weight> {
+  three_weights(
+    "@T @o -60, T o -60, Tcaron odieresis -60",
+    "@T @o -50, T o -50, Tcaron odieresis -50",
+    "@T @o -40, T o -40, Tcaron odieresis -10",
+  )
+}
+
+// Light has no T o, and only Bold has A V.
+pub fn not_in_every_weight() -> List<Weight> {
+  three_weights("@T @o -60", "@T @o -50, T o -50", "@T @o -40, T o -40, A V 0")
+}
+
+// T o repeats its group's rule, except in Bold, which has none.
+pub fn different_reasons() -> List<Weight> {
+  three_weights("@T @o -60, T o -60", "@T @o -50, T o -50", "T o 0")
+}
+
 // Light and Bold, with no groups.
 pub fn ungrouped(light: Str, bold: Str) -> List<Weight> {
   [("Light", light), ("Bold", bold)].map(((name, rules)) => {

@@ -1,6 +1,8 @@
 // Finds the exceptions that change nothing.
 import ./kerning { Amount, Pair, Rule, Weight }
 
+part short_list
+
 pub data Redundant {
   rule: Rule,
   reason: Reason,

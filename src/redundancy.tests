@@ -1,4 +1,6 @@
-import ./fixtures { SmallWeight, plain_spacing, plain_winner, rule_of, small_pairs, weight_of }
+import ./fixtures {
+  SmallWeight, accented, plain_spacing, plain_winner, rule_of, small_pairs, weight_of,
+}
 
 fn reasons(rules: Str) -> List<(Text, Reason)> {
   find(weight_of(rules)).map(found => ("{found.rule}", found.reason))
@@ -117,4 +119,73 @@ test "the list agrees with really removing the rules, for every stack of rules o
   }
 
   expect_as_if_removed(weight)
+}
+
+fn short_rows(weights: [Weight]) -> List<(Text, List<Size>, Reason?)> {
+  short_list(weights).map(one => ("{one.rule}", one.weight_indexes, one.reason))
+}
+
+fn same_as(rules: [Str]) -> Reason { :repeats(rules.map(rule_of)) }
+
+test "the short list leaves out an exception that one weight needs" {
+  expect short_rows(fixtures.one_that_bold_needs()) == [("T o", [0, 1, 2], same_as(["@T @o"]))]
+}
+
+test "the short list goes by name, and only asks the weights that have an exception" {
+  expect short_rows(fixtures.not_in_every_weight())
+    == [("A V", [2], Reason.zero_overrides_nothing), ("T o", [1, 2], same_as(["@T @o"]))]
+}
+
+test "a reason varies if its kind does, or the rules that it names" {
+  expect short_rows(fixtures.different_reasons()) == [("T o", [0, 1, 2], none)]
+  weights = [weight_of("@T @o -5, T o -5"), weight_of("@T o -5, T o -5")]
+  expect short_rows(weights) == [("T o", [0, 1], none)]
+}
+
+test "a reason doesn't vary with the order of a group's letters" {
+  rules = "T @o -8, @T o -8, @T odieresis -8"
+  light = accented("Light", rules)
+  var bold = accented("Bold", rules, seconds: "")
+  for letter in ["odieresis", "o"] { bold.second_groups.add("o", letter) }
+  expect find(bold)[0].reason == same_as(["@T odieresis", "@T o"])
+  expect short_rows([light, bold]) == [("T @o", [0, 1], same_as(["@T o", "@T odieresis"]))]
+}
+
+test "two exceptions whose names read alike are two rows" {
+  var weight = Weight { name: "Spaced" }
+  weight.rules[Rule { first: :letter("a b"), second: :letter("c") }] = 0.0
+  weight.rules[Rule { first: :letter("a"), second: :letter("b c") }] = 0.0
+  expect short_list([weight, weight]).map(one => one.weight_indexes.size) == [2, 2]
+}
+
+fn in_name_order(reason: Reason) -> Reason {
+  if reason is :repeats(rules) { :repeats(rules.sorted_by(rule => "{rule}")) } else { reason }
+}
+
+// The ticket's check by hand: count an exception's rows in the full list, and the weights that have
+// it.
+fn expect_as_by_hand(weights: [Weight]) {
+  var rows = Map<Rule, List<(Size, Reason)>>()
+  for at, weight in weights {
+    for one in find(weight) { rows.get_or_insert(one.rule, []).push((at, one.reason)) }
+  }
+
+  rows.retain((rule, own) => own.size == weights.count(weight => weight.rules.has(rule)))
+  listed = short_list(weights)
+  expect listed.size == rows.size and Set.of(listed.map(one => one.rule)) == Set.of(rows.keys())
+  expect listed.map(one => "{one.rule}").is_sorted()
+  for one in listed {
+    own = rows[one.rule]
+    expect one.weight_indexes == own.map(row => row.0)
+    varies = own.any(row => in_name_order(row.1) != in_name_order(own[0].1))
+    expect one.reason == if varies { none } else { own[0].1 }
+  }
+}
+
+test "the short list agrees with checking the full list by hand" (
+  smalls: List<SmallWeight>,
+  seed: u32,
+) {
+  expect_as_by_hand(smalls.first_items(4).map(small => small.build()))
+  expect_as_by_hand(fixtures.wide_weights(seed))
 }
