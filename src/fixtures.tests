@@ -102,6 +102,15 @@ pub fn different_reasons() -> List<Weight> {
   three_weights("@T @o -60, T o -60", "@T @o -50, T o -50", "T o 0")
 }
 
+// In Light, T v and T @v stand in for each other, and hide @T v. That's redundant too, but Bold
+// needs it.
+pub fn hiding_one_that_stays() -> List<Weight> {
+  [
+    weight_of("@T @v -50, @T v -70, T @v -50, T v -50, Tcaron v 1", "Light"),
+    weight_of("@T v -70", "Bold"),
+  ]
+}
+
 // Light and Bold, with no groups.
 pub fn ungrouped(light: Str, bold: Str) -> List<Weight> {
   [("Light", light), ("Bold", bold)].map(((name, rules)) => {

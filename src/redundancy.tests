@@ -189,3 +189,61 @@ test "the short list agrees with checking the full list by hand" (
   expect_as_by_hand(smalls.first_items(4).map(small => small.build()))
   expect_as_by_hand(fixtures.wide_weights(seed))
 }
+
+fn short_marks(weights: [Weight]) -> List<Text> {
+  short_list(weights).map(one => {
+    keep = if one.is_needed_without_others { "!" } else { "" }
+    first = if one.must_go_first { "^" } else { "" }
+    "{keep}{first}{one.rule}"
+  })
+}
+
+test "the short list keeps an exception that hides one that another weight needs" {
+  weights = fixtures.hiding_one_that_stays()
+  expect find(weights[0]).all(one => not one.is_needed_without_others)
+  expect short_marks(weights) == ["T @v", "!T v"]
+  expect short_marks(weights[..1]) == ["^@T v", "T @v", "T v"]
+}
+
+test "the short list doesn't keep an exception whose stand-in has to stay anyway" {
+  twins = weight_of("@T @v -80, T @v -50, T v -50")
+  expect short_marks([twins, weight_of("")]) == ["T @v", "!T v"]
+  expect short_marks([twins, weight_of("T @v -50")]) == ["T v"]
+}
+
+fn expect_safe_marks(weights: [Weight]) {
+  listed = short_list(weights)
+  removable = listed.filter(one => not one.is_needed_without_others).map(one => one.rule)
+  expect weights.all(weight => is_same_without(weight, removable))
+  for one in listed {
+    expect one.is_needed_without_others
+      == weights.any(weight => not is_same_without(weight, removable + [one.rule]))
+    expect one.must_go_first == weights.any(
+      weight => not is_same_without(weight, removable.filter(rule => rule != one.rule))
+    )
+  }
+}
+
+test "the short list's marks agree with really removing the rules" (smalls: [SmallWeight; 3]) {
+  expect_safe_marks(smalls.map(small => small.build()))
+}
+
+// Returns a weight with these amounts for the four rules on the pair a a, from the strongest.
+fn stack_of(amounts: [F64?]) -> Weight {
+  var weight = Weight { name: "Stack" }
+  weight.first_groups.add("a", "a")
+  weight.second_groups.add("a", "a")
+  for at, names in ["a a", "a @a", "@a a", "@a @a"] {
+    if amounts[at] is some(amount) { weight.rules[rule_of(names)] = amount }
+  }
+
+  weight
+}
+
+test "the short list's marks agree with really removing the rules, for every two stacks on one pair" {
+  choices: List<F64?> = [none, 0.0, 1.0]
+  stacks = List.filled_by(81, n => { stack_of([1, 3, 9, 27].map(place => choices[n / place % 3])) })
+  for one in stacks {
+    for other in stacks { expect_safe_marks([one, other]) }
+  }
+}
