@@ -2,8 +2,8 @@
 import ./causes { Cause }
 import ./family { Family, PairId }
 import ./filter
-import ./kerning { Pair, Weight }
-import ./redundancy { Redundant }
+import ./kerning { Pair, Rule, Weight }
+import ./redundancy { Dispensable, Redundant }
 import ./words
 
 const nothing_flips = "No pair is tightened in one weight and loosened in another."
@@ -20,16 +20,34 @@ pub table Tab | key: Char | title: Str  | when_empty: Str {
 pub data Finding { weight_index: Size, exception: Redundant }
 
 // True if the exception governs this pair, or else governs none and covers this one.
-pub spec fn Finding.is_shown_by(self, within: Family, pair: Pair) -> Bool {
-  weight = within.weights.get(@weight_index) else return false
-  if any other: Pair { weight.winner(other) == @exception.rule } {
-    weight.winner(pair) == @exception.rule
+pub spec fn is_shown_by(exception: Rule, weight: Weight, pair: Pair) -> Bool {
+  if any other: Pair { weight.winner(other) == exception } {
+    weight.winner(pair) == exception
   } else {
-    weight.covers(@exception.rule, pair)
+    weight.covers(exception, pair)
   }
 }
 
-pub type Rows = pairs(List<PairId>) | exceptions(List<Finding>) | causes(List<Frozen<Cause>>)
+// True if `opened` is a pair that shows the exception, and its weight, or is none for lack of one.
+pub spec fn opens_exception(
+  opened: (Pair, Size)?,
+  within: Family,
+  weight_index: Size,
+  exception: Rule,
+) -> Bool {
+  weight = within.weights.get(weight_index) else return false
+  if opened is some((pair, at)) {
+    at == weight_index and is_shown_by(exception, weight, pair)
+  } else {
+    every pair: Pair { not is_shown_by(exception, weight, pair) }
+  }
+}
+
+pub type Rows =
+  | pairs(List<PairId>)
+  | exceptions(List<Finding>)
+  | short_list(List<Dispensable>)
+  | causes(List<Frozen<Cause>>)
 
 // A filter can only leave rows out. With no filter, the whole list is there.
 pub spec fn is_filtered<T: Exact>(listed: [T], whole: [T], query: Str) -> Bool {
@@ -44,6 +62,7 @@ pub spec fn is_filtered<T: Exact>(listed: [T], whole: [T], query: Str) -> Bool {
 pub spec fn Rows.is_list_for(
   self,
   tab: Tab,
+  wants_short_list: Bool,
   within: Family,
   findings: [Finding],
   query: Str,
@@ -52,6 +71,8 @@ pub spec fn Rows.is_list_for(
     :pairs => self is :pairs(ids) and if query.is_empty() { ids == within.kerned }
     :word => self is :pairs(_)
     :flips => self is :pairs(ids) and is_filtered(ids, within.flipping, query)
+    :redundant if wants_short_list => self is :short_list(listed)
+      and is_filtered(listed, redundancy.short_list(within.weights), query)
     :redundant => self is :exceptions(listed) and is_filtered(listed, findings, query)
     :causes => self is :causes(listed) and is_filtered(listed, causes.find(within), query)
   }
@@ -63,7 +84,10 @@ pub type App {
   findings: Frozen<List<Finding>>,
   // These aren't found until their list is shown, so that they don't slow the start.
   known_causes: Frozen<List<Frozen<Cause>>>? = none,
+  known_short_list: Frozen<List<Dispensable>>? = none,
   pub readonly tab: Tab = :pairs,
+  // Which of its two lists Redundant shows.
+  pub readonly wants_short_list: Bool = false,
   pub readonly weight_index: Size = 0,
   pub readonly query: Text = "",
   pub readonly word: Text = "",
@@ -80,7 +104,10 @@ pub type App {
   claim @weight_index < @family.weights.size
   claim @findings.value == findings_in(@family.weights)
   claim if @known_causes is some(known) { known.value == causes.find(@family.value) }
-  claim @rows.value.is_list_for(@tab, @family.value, @findings.value, @query)
+  claim if @known_short_list is some(known) {
+    known.value == redundancy.short_list(@family.weights)
+  }
+  claim @rows.value.is_list_for(@tab, @wants_short_list, @family.value, @findings.value, @query)
   claim every page in @opened { page.is_true_of(@family.value) }
   claim if @opened.last() is some(page) { page.weight_index == @weight_index }
 
@@ -155,7 +182,11 @@ pub fn App.choose_tab(edit self, tab: Tab) {
   @opened_cause = none
   if tab == @tab { return }
   @is_typing = false
-  @show_list(tab, @query, @word)
+  @show_list(tab, @wants_short_list, @query, @word)
+}
+
+pub fn App.switch_redundant_list(edit self) {
+  @show_list(@tab, not @wants_short_list, @query, @word)
 }
 
 pub fn App.start_filter(edit self) {
@@ -170,19 +201,23 @@ pub fn App.start_word(edit self) {
 
 pub fn App.set_word(edit self, word: Str) {
   if word == @word { return }
-  @show_list(@tab, @query, word)
+  @show_list(@tab, @wants_short_list, @query, word)
 }
 
 pub fn App.set_query(edit self, query: Str) {
   if query == @query { return }
-  @show_list(@tab, query, @word)
+  @show_list(@tab, @wants_short_list, query, @word)
 }
 
-fn App.show_list(edit self, tab: Tab, take query: Text, take word: Text) {
+fn App.show_list(edit self, tab: Tab, wants_short_list: Bool, take query: Text, take word: Text) {
   @rows = Frozen.of(match tab {
     :pairs => :pairs(filter.look_up(@family.value, query))
     :word => :pairs(words.pairs(@family.value, word))
     :flips => :pairs(filter.pairs(@family.value, @family.flipping, query))
+    :redundant if wants_short_list => {
+      all = @whole_short_list()
+      :short_list(filter.kept_exceptions(@family.weights, all.value, query))
+    }
     :redundant => :exceptions(@findings.filter(finding => {
       filter.accepts_rule(@family.weights[finding.weight_index], finding.exception.rule, query)
     }))
@@ -193,6 +228,7 @@ fn App.show_list(edit self, tab: Tab, take query: Text, take word: Text) {
   })
 
   @tab = tab
+  @wants_short_list = wants_short_list
   @query = query
   @word = word
   @selected = 0
@@ -201,6 +237,12 @@ fn App.show_list(edit self, tab: Tab, take query: Text, take word: Text) {
 fn App.all_causes(edit self) -> Frozen<List<Frozen<Cause>>> {
   found = @known_causes else Frozen.of(causes.find(@family.value))
   @known_causes = found
+  found
+}
+
+fn App.whole_short_list(edit self) -> Frozen<List<Dispensable>> {
+  found = @known_short_list else Frozen.of(redundancy.short_list(@family.weights))
+  @known_short_list = found
   found
 }
 
@@ -222,29 +264,34 @@ fn Page.new(within: Family, weight_index: Size, pair: Pair) -> Page {
 
 fn App.open(edit self, pair: Pair) { @opened.push(Page.new(@family.value, @weight_index, pair)) }
 
-// Returns the pair that the selected row opens, and in which weight. For an exception, that's a
-// pair that it governs, or failing that, one that it covers.
+// Returns the pair that the selected row opens, and in which weight.
 pub fn App.selected_pair(self) -> (Pair, Size)? {
   claim if @rows.value is :exceptions(findings) and findings.get(@selected) is some(finding) {
-    if result is some((pair, weight_index)) {
-      weight_index == finding.weight_index and finding.is_shown_by(@family.value, pair)
-    } else {
-      every pair: Pair { not finding.is_shown_by(@family.value, pair) }
-    }
+    opens_exception(result, @family.value, finding.weight_index, finding.exception.rule)
   }
 
   match @rows.value {
     :pairs(pairs) => (@family.pair(try pairs.get(@selected)), @weight_index)
     :exceptions(findings) => {
       finding = try findings.get(@selected)
-      weight = @family.weights[finding.weight_index]
-      rule = finding.exception.rule
-      covered = weight.covered_pairs(rule)
-      pair = covered.first_where(one => weight.winner(one) == rule) else try covered.first()
-      (pair, finding.weight_index)
+      pair_to_show(@family.value, finding.weight_index, finding.exception.rule)
+    }
+    :short_list(listed) => {
+      exception = try listed.get(@selected)
+      pair_to_show(@family.value, exception.weight_indexes[0], exception.rule)
     }
     :causes(_) => none
   }
+}
+
+// Returns a pair that the exception governs in that weight, or failing that, one that it covers.
+fn pair_to_show(within: Family, weight_index: Size, exception: Rule) -> (Pair, Size)? {
+  claim opens_exception(result, within, weight_index, exception)
+
+  weight = within.weights[weight_index]
+  covered = weight.covered_pairs(exception)
+  pair = covered.first_where(one => weight.winner(one) == exception) else try covered.first()
+  (pair, weight_index)
 }
 
 pub fn App.can_open_selected(self) -> Bool {

@@ -1,8 +1,8 @@
-// A table of redundant exceptions, each with the reason why it changes nothing.
+// The two tables of redundant exceptions, each with the reason why it changes nothing.
 import extra/term_ui as ui
 import ./app { App, Finding }
 import ./pair_table { amount_style, fitted_amount, muted, warning }
-import ./redundancy { Reason, Redundant }
+import ./redundancy { Dispensable, Reason }
 
 const amount_width = 6
 
@@ -31,14 +31,36 @@ pub fn show(state: App, findings: [Finding], screen_width: Size) -> Size {
     )
   }
 
-  if findings.any(finding => finding.exception.must_go_first) {
-    ui.label(
-      "^ Remove this one first, or removing others could put it into effect.",
-      style: warning,
-    )
+  if findings.any(finding => finding.exception.must_go_first) { explain_going_first() }
+  selected
+}
+
+// Returns the selected row.
+pub fn show_short_list(state: App, listed: [Dispensable]) -> Size {
+  columns = [
+    ui.TableColumn { title: "", width: :fixed(1) },
+    ui.TableColumn { title: "Exception" },
+    ui.TableColumn { title: "Weights", width: :fit },
+    ui.TableColumn { title: "Why it changes nothing" },
+  ]
+  selected = ui.table_list(
+    "short list",
+    columns,
+    listed.size,
+    state.selected,
+    takes_focus: not state.is_typing,
+    (row, column) => short_cell(listed[row], state.family.weights.size, column),
+  )
+  if listed.any(exception => exception.is_needed_without_others) {
+    ui.label("! Keep this one if you remove the short list's other exceptions.", style: warning)
   }
 
+  if listed.any(exception => exception.must_go_first) { explain_going_first() }
   selected
+}
+
+fn explain_going_first() {
+  ui.label("^ Remove this one first, or removing others could put it into effect.", style: warning)
 }
 
 fn cell(state: App, weight_titles: [Text], finding: Finding, column: Size) {
@@ -46,7 +68,7 @@ fn cell(state: App, weight_titles: [Text], finding: Finding, column: Size) {
   exception = finding.exception
   amount = weight.rules[exception.rule]
   match column {
-    0 => ui.label(mark(exception), style: warning)
+    0 => mark(exception.is_needed_without_others, exception.must_go_first)
     1 => ui.label(weight_titles[finding.weight_index])
     2 => ui.label("{exception.rule}")
     3 => ui.label(
@@ -58,8 +80,17 @@ fn cell(state: App, weight_titles: [Text], finding: Finding, column: Size) {
   }
 }
 
-fn mark(exception: Redundant) -> Str {
-  if exception.is_needed_without_others { "!" } else if exception.must_go_first { "^" } else { "" }
+fn short_cell(exception: Dispensable, weight_count: Size, column: Size) {
+  match column {
+    0 => mark(exception.is_needed_without_others, exception.must_go_first)
+    1 => ui.label("{exception.rule}")
+    2 => ui.label("{exception.weight_indexes.size} of {weight_count}")
+    else => ui.label(exception.reason.map(describe) else "varies by weight", style: muted)
+  }
+}
+
+fn mark(must_stay: Bool, must_go_first: Bool) {
+  ui.label(if must_stay { "!" } else if must_go_first { "^" } else { "" }, style: warning)
 }
 
 fn describe(reason: Reason) -> Text {

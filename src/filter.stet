@@ -4,6 +4,7 @@ import ./causes { Cause }
 import ./family { Family, PairId }
 import ./groups { Groups, Side }
 import ./kerning { Rule, Weight }
+import ./redundancy { Dispensable }
 
 // A term matches the names that begin with it, or after a *, those that contain it. Case matters,
 // since A and a are different letters.
@@ -61,6 +62,11 @@ pub fn accepts_rule(weight: Weight, rule: Rule, query: Str) -> Bool {
       and matches_side(second, weight.second_groups, rule.second)
     else => false
   }
+}
+
+// Keeps an exception if it matches in any weight that has it, since their groups may differ.
+pub fn kept_exceptions(weights: [Weight], among: [Dispensable], query: Str) -> List<Dispensable> {
+  among.filter(one => one.weight_indexes.any(at => accepts_rule(weights[at], one.rule, query)))
 }
 
 fn matches_side(term: Str, within: Groups, side: Side) -> Bool {

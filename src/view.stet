@@ -55,7 +55,7 @@ fn lists(edit state: App, width: Size) {
     ui.row(() => for tab in Tab.all { tab_label(edit state, tab) })
 
     // The redundant exceptions of every weight are listed together.
-    if state.tab is not :redundant { weight_label(state) }
+    if state.tab is :redundant { list_label(state) } else { weight_label(state) }
   })
 
   ui.row(gap: 1, () => {
@@ -69,15 +69,23 @@ fn lists(edit state: App, width: Size) {
   })
 
   if state.tab is :word { missing_letters(state) }
+  if state.tab is :redundant and not state.is_typing { switch_key(edit state) }
   ui.separator()
   state.selected = match state.rows.value {
-    :pairs([]) | :exceptions([]) | :causes([]) => return ui.text(why_empty(state), style: muted)
+    :pairs([]) | :exceptions([]) | :short_list([]) | :causes([]) =>
+      return ui.text(why_empty(state), style: muted)
     :pairs(pairs) => pair_table.show("pairs", state, pairs, state.selected, width)
     :exceptions(findings) => exception_table.show(state, findings, width)
+    :short_list(listed) => exception_table.show_short_list(state, listed)
     :causes(listed) => cause_table.show(state, listed, width)
   }
 
   if state.can_open_selected() and ui.is_pressed(:enter, help: "open") { state.open_selected() }
+}
+
+fn switch_key(edit state: App) {
+  other = if state.wants_short_list { "full list" } else { "short list" }
+  if ui.is_pressed(:char('a'), help: other) { state.switch_redundant_list() }
 }
 
 fn missing_letters(state: App) {
@@ -91,6 +99,7 @@ fn row_count(state: App) -> Text {
   match state.rows.value {
     :pairs(pairs) => pairs.size.with_noun("pair", "pairs")
     :exceptions(findings) => findings.size.with_noun("exception", "exceptions")
+    :short_list(listed) => listed.size.with_noun("exception", "exceptions")
     :causes(listed) => listed.size.with_noun("cause", "causes")
   }
 }
@@ -101,6 +110,11 @@ fn tab_label(edit state: App, tab: Tab) {
     ui.label(" {tab.key} {tab.title} ", style: Style { bold: is_current, reverse: is_current })
     if ui.is_clicked() { state.choose_tab(tab) }
   })
+}
+
+fn list_label(state: App) {
+  title = if state.wants_short_list { "Short list: whole family" } else { "Full list: by weight" }
+  ui.label(title, align: :right, width: :fill)
 }
 
 fn weight_label(state: App) {
@@ -129,6 +143,10 @@ fn input_line(edit is_typing: Bool, input: Input, text: Str) -> Text {
 }
 
 fn why_empty(state: App) -> Str {
+  if state.rows.value is :short_list(_) and state.query.is_blank() {
+    return "No exception is redundant in every weight that has it."
+  }
+
   if state.tab is :word or state.query.is_blank() { return state.tab.when_empty }
   if filter.has_too_many_terms(state.query) { return "A filter is one name or two." }
   "Nothing here matches the filter."

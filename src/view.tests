@@ -306,6 +306,7 @@ test "no typing causes a panic, whatever the family and the screen" (
     "3",
     "4",
     "5",
+    "a",
     "/",
     "w",
     "\r",
@@ -544,4 +545,112 @@ test "a strip has the chosen weight standing out, and is whole or shows where it
     expect before == earlier or (before.strip_prefix("…") is some(rest) and earlier.ends_with(rest))
     expect after == later or (after.strip_suffix("…") is some(rest) and later.starts_with(rest))
   }
+}
+
+test "a switches the sample's five redundant exceptions to one, and that's remembered"
+    with Fs, Disk, FileInfo, FileControl = sample_disk() {
+  state = App.new(ufo.load(["sample"]))
+  full = rows_after("4", state)
+  expect full[0].ends_with("Full list: by weight") and full[1].ends_with(" 5 exceptions")
+  expect full[23].contains("a short list")
+
+  short = rows_after("4a", state)
+  expect short[0].ends_with("Short list: whole family") and short[1].ends_with(" 1 exception")
+  expect short[3] == "Exception Weights Why it changes nothing"
+  expect table_of(short) == ["T r 1 of 3 same as @T @n"]
+  expect short[23].contains("a full list")
+  expect rows_after("4a14", state) == short and rows_after("4a14a", state) == full
+}
+
+test "an exception that one weight needs is only in the full list" {
+  state = app_of(fixtures.one_that_bold_needs())
+  expect table_of(rows_after("4", state)).size == 5
+  expect table_of(rows_after("4a", state)) == ["T o 3 of 3 same as @T @o"]
+}
+
+test "the short list opens an exception in the first weight that has it, and Esc returns to its row" {
+  state = app_of(fixtures.not_in_every_weight())
+  expect table_of(rows_after("4a", state))
+    == ["A V 1 of 3 a zero that cancels nothing", "T o 2 of 3 same as @T @o"]
+  page = rows_after("4a{down}\r", state)
+  expect page[0] == "T o" and shows(page, "Rules in Regular") and page == rows_after("4\r", state)
+  expect selected_after("4a{down}\r{escape}", state) == "T o 2 of 3 same as @T @o"
+}
+
+test "the short list has nothing to open if the first weight's group is empty" {
+  state = app_of([weight_of("T @n 0"), fixtures.accented("Bold", "T @n 0")])
+  expect table_of(rows_after("4a\r", state)) == ["T @n 2 of 2 varies by weight"]
+}
+
+test "each switch selects the first row" {
+  state = app_of(fixtures.not_in_every_weight())
+  expect selected_after("4{down}a", state) == "A V 1 of 3 a zero that cancels nothing"
+  expect selected_after("4{down}a{down}a", state) == "Regular T o -50 same as @T @o"
+  expect selected_after("4aa{down}", state) == selected_after("4{down}", state)
+}
+
+test "the short list can be filtered, and a is just a letter there" {
+  state = app_of(fixtures.not_in_every_weight())
+  expect table_of(rows_after(each("4a/T", "4/T\ra"), state)) == ["T o 2 of 3 same as @T @o"]
+  rows = rows_after("4a/a", state)
+  expect rows[0].contains("Short list") and rows[1] == "Filter: a 0 exceptions"
+  expect rows[3] == "Nothing here matches the filter."
+  expect rows_after("4/a", state)[0].contains("Full list")
+}
+
+test "the filter keeps an exception by its group's letters in any weight that has it" {
+  weights = [
+    fixtures.accented("Light", "T @o 0", seconds: "o"),
+    fixtures.accented("Regular", "", seconds: "o c"),
+    fixtures.accented("Bold", "T @o 0", seconds: "o e"),
+  ]
+  expect table_of(rows_after("4a/T e", app_of(weights)))
+    == ["T @o 2 of 3 a zero that cancels nothing"]
+  expect rows_after("4a/T c", app_of(weights))[3] == "Nothing here matches the filter."
+  expect shows(rows_after("4a/T e\r\r", app_of(weights)), "Rules in Light")
+}
+
+test "a reason that isn't the same in all the weights varies by weight" {
+  expect table_of(rows_after("4a", app_of(fixtures.different_reasons())))
+    == ["T o 3 of 3 varies by weight"]
+}
+
+test "an empty short list says so, has nothing to open, and can be left" {
+  state =
+    app_of(fixtures.three_weights("@T @o -60, T o -60", "@T @o -50, T o -50", "@T @o -40, T o 0"))
+  expect table_of(rows_after("4", state)).size == 2
+  rows = rows_after("4a", state)
+  expect rows[3] == "No exception is redundant in every weight that has it."
+  expect rows_after("4a\r", state) == rows and rows_after("4aa", state) == rows_after("4", state)
+}
+
+test "a does nothing on the other lists, on an opened pair or cause, or in the help" {
+  (there, back) = each(
+    ("1", "4"),
+    ("2", "4"),
+    ("3", "4"),
+    ("5", "4"),
+    ("5\r", "4"),
+    ("\r", escape),
+    ("?", escape),
+  )
+  keys = "{each("4", "4a")}{there}"
+  expect rows_after("{keys}a") == rows_after(keys)
+  expect rows_after("{keys}a{back}") == rows_after("{keys}{back}")
+}
+
+test "the short list warns of exceptions that can't all go, or have to go first" {
+  weights = fixtures.hiding_one_that_stays()
+  rows = rows_after("4a", app_of(weights))
+  expect table_of(rows) == ["T @v 1 of 2 overridden for every pair", "! T v 1 of 2 same as T @v"]
+  expect shows(rows, "! Keep this one") and not shows(rows, "^")
+  alone = rows_after("4a", app_of(weights[..1]))
+  expect alone.has("^ @T v 1 of 1 overridden for every pair")
+    and shows(alone, "^ Remove this one first")
+  expect not shows(alone, "!")
+}
+
+test "a count of many weights is whole" {
+  many = app_of(List.filled_by(120, at => weight_of("T o 0", "W{at}")))
+  expect table_of(rows_after("4a", many)) == ["T o 120 of 120 a zero that cancels nothing"]
 }
