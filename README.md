@@ -37,6 +37,7 @@ In the sample, press `/`, type `T odieresis` and press Enter twice:
 | Key | What it does |
 |-|-|
 | `1` `2` `3` `4` `5` | Lists the kerned pairs, your word's pairs, the flips, the redundant exceptions or the causes of flips |
+| `a` | On Redundant, switches to the short list of exceptions that the whole family can do without, and back |
 | `w` | Type a word |
 | `/` | Filter by the start of a name: `T` for either letter, or `T o` for the first and the second. `*` is any name, and `*caron` any that contains caron. Two full names find a pair even if it isn't kerned |
 | Up, Down | Move, as do Page Up, Page Down, Home and End |
@@ -48,6 +49,21 @@ In the sample, press `/`, type `T odieresis` and press Enter twice:
 In a list, `@T` is a group, `*` marks a spacing that an exception supplies, and `·` means no rule.
 Any one redundant exception can be removed. To remove several, keep those marked `!`, and begin with
 those marked `^`.
+
+## The short list
+Redundant's full list has a row for each weight in which an exception changes nothing, though another
+weight may need it. The short list has one row for each exception that's redundant in every weight that
+has it, so you can delete it from them all. In the sample, press `4` and then `a`:
+
+      Exception                Weights Why it changes nothing
+      T r                      1 of 3  same as @T @n
+
+If the reason isn't the same in all of those weights, it says "varies by weight". Enter opens the
+exception in the first weight that has it. The filter keeps a row if it would keep any of that
+exception's rows in the full list.
+
+Here, `!` and `^` are for removing just the short list's exceptions, so they can differ from the full
+list's. Go by the marks of the list that you're working down.
 
 ## Causes
 A cause is all the flipping pairs that have the same winning rule in each weight, so mending its rule

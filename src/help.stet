@@ -8,6 +8,7 @@ const keys = [
   ("← →", "choose a weight"),
   ("Enter", "open a cause or a pair; Tab goes to a pair's others"),
   ("Esc", "go back, or clear what you typed"),
+  ("a", "on Redundant: only what no weight needs, or all again"),
   ("w", "type a word"),
   ("/", "filter by the start of a name: T, T o, * o or *caron"),
 ]

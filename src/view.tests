@@ -654,3 +654,9 @@ test "a count of many weights is whole" {
   many = app_of(List.filled_by(120, at => weight_of("T o 0", "W{at}")))
   expect table_of(rows_after("4a", many)) == ["T o 120 of 120 a zero that cancels nothing"]
 }
+
+test "the help mentions a, and still fits a standard screen" {
+  rows = rows_after("2?")
+  expect shows(rows, "a on Redundant: only what no weight needs, or all again")
+  expect rows[0].contains("╭ Keys and marks") and rows[23].contains("╯")
+}

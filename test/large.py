@@ -73,7 +73,11 @@ try:
     expect("\r", "Rules in W8")
     expect("5/" + "\x7f" * 7 + "\r", "300 causes")
     expect("4", "27,000 exceptions")
-    expect("/g299 g\r", "90 exceptions")
+    expect("a", "3,000 exceptions")
+    expect("/g299 g\r", "10 exceptions")
+    expect("\r", "Rules in W0")
+    expect("4", "9 of 9")
+    expect("a", "90 exceptions")
     expect("1", "10,000 pairs")
     expect("\r", "@299 @0 governs 99 other pairs")
     expect("w" + "a" * 200, "199 pairs")
