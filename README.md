@@ -102,13 +102,16 @@ For any groups and rules, once they're loaded:
   weight that's chosen.
 - With no filter, Pairs has exactly the pairs that have a rule in some weight, and Flips exactly
   those that one weight tightens and another loosens. Each is there once, in order of name.
-- With no filter, Redundant has an exception exactly when removing it leaves every pair in its weight
-  unchanged, and has it once for that weight.
-- Removing all of a weight's redundant exceptions that have no `!` changes no pair. After that,
+- With no filter, Redundant's full list has an exception exactly when removing it leaves every pair in
+  its weight unchanged, and has it once for that weight.
+- In the full list, removing all of a weight's exceptions that have no `!` changes no pair. After that,
   removing any one that has a `!` would change a pair.
-- Removing all that have a `^`, and then just some of the unmarked ones, changes no pair.
+- In either list, removing all that have a `^`, and then any of the unmarked ones, changes no pair.
 - The reason given for a redundant exception is true. "Same as" has exactly the rules that would take
   over its pairs, each once, and they all have its value.
+- With no filter, the short list has an exception exactly when it's redundant in every weight that has
+  it, and has it once. Deleting any one from every weight changes no pair. A row counts exactly the
+  weights that have it. Its reason is true in all of them, and only varies if no one reason is.
 - With no filter, every pair in Flips is in exactly one cause, and no other pair is in any. Two of them
   share a cause exactly when they have the same winning rules. Causes go by swing, then by number of
   pairs, then by first pair, and a cause's pairs are in order of name.
@@ -117,7 +120,8 @@ For any groups and rules, once they're loaded:
 - A filter never brings anything into Flips, Redundant or Causes that doesn't belong there, and never
   changes a cause.
 - The pair that's chosen to show a redundant exception is one that it governs in its weight, or
-  failing that, one that it covers. There's none only if it covers no pair.
+  failing that, one that it covers. There's none only if it covers no pair. For the short list,
+  that's in the first weight that has it.
 
 One thing is proved of loading: if a name in a rule is shown as an `@` with more after it, it
 stands for a group, and never for a letter.
@@ -134,7 +138,8 @@ say that an answer is right if there is one, and don't rule out a crash or runni
 - Working out a swing from its two spacings, which reason is given if more than one is true, and the
   weight that Enter chooses for a cause. The first two are compared with a plain model.
 - Which rows a filter keeps. For pairs and causes, that's compared with a plain model on generated families.
-- That a `^` is only given where it's needed.
+- That a `^` is only given where it's needed, and in the short list a `!` too. That both of Redundant's
+  lists go by name.
 - Spelling a word, what each key does, including that Enter opens the chosen pair or cause, and all
   that's drawn. The count and the rows of an opened pair's other pairs are compared with a plain model.
 

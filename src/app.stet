@@ -270,6 +270,11 @@ pub fn App.selected_pair(self) -> (Pair, Size)? {
     opens_exception(result, @family.value, finding.weight_index, finding.exception.rule)
   }
 
+  claim if @rows.value is :short_list(listed) and listed.get(@selected) is some(exception) {
+    exception.weight_indexes.first() is some(first)
+      and opens_exception(result, @family.value, first, exception.rule)
+  }
+
   match @rows.value {
     :pairs(pairs) => (@family.pair(try pairs.get(@selected)), @weight_index)
     :exceptions(findings) => {

@@ -66,6 +66,9 @@ pub fn accepts_rule(weight: Weight, rule: Rule, query: Str) -> Bool {
 
 // Keeps an exception if it matches in any weight that has it, since their groups may differ.
 pub fn kept_exceptions(weights: [Weight], among: [Dispensable], query: Str) -> List<Dispensable> {
+  claim every one in result { among.has(one) }
+  claim if query.is_empty() and among.all(one => one.weight_indexes.size > 0) { result == among }
+
   among.filter(one => one.weight_indexes.any(at => accepts_rule(weights[at], one.rule, query)))
 }
 
