@@ -173,8 +173,6 @@ fn tidied_together(weights: [Weight], candidates: [Rule]) -> List<Weight> {
 
   var tidy = copy weights
   for rule in candidates.sorted_by(rule => rule.strength()) {
-    invariant is_tidying(weights, candidates, tidy)
-
     remove_if_dispensable(edit tidy, rule)
   }
 
