@@ -95,51 +95,59 @@ weights tighten than loosen, and otherwise the loosest. The filter keeps a whole
 pairs matches, or one of its winning rules does by its own names, as in `@T @o`.
 
 ## What's proved
-For any groups and rules, once they're loaded:
+These hold for any groups and rules. They're about the weights that were loaded, as their files were
+when the program started, and they stop short of drawing the screen. They don't rule out a crash or
+running out of memory. What's said of a whole list is for when there's no filter.
+
+Pairs:
 - A pair's spacing is that of the most specific rule that covers it, even if that's zero, and is 0
   if there's none. The rules that it overrides are all found, in order.
 - An opened pair's other pairs are exactly those for which its rule also wins, each once, in the
   weight that's chosen.
-- With no filter, Pairs has exactly the pairs that have a rule in some weight, and Flips exactly
-  those that one weight tightens and another loosens. Each is there once, in order of name.
-- With no filter, Redundant's full list has an exception exactly when removing it leaves every pair in
-  its weight unchanged, and has it once for that weight.
+- Pairs has exactly the pairs that have a rule in some weight, and Flips exactly those that one weight
+  tightens and another loosens. Each is there once, in order of name.
+
+Redundant exceptions:
+- The full list has an exception, once for a weight, exactly when removing it leaves every pair in
+  that weight unchanged.
+- The short list has an exception, once, exactly when it's redundant in every weight that has it.
+  Deleting any one from every weight changes no pair. A row counts exactly the weights that have it.
+- In either list, removing all that have a `^`, and then any of the unmarked ones, changes no pair.
 - In the full list, removing all of a weight's exceptions that have no `!` changes no pair. After that,
   removing any one that has a `!` would change a pair.
-- In either list, removing all that have a `^`, and then any of the unmarked ones, changes no pair.
-- The reason given for a redundant exception is true. "Same as" has exactly the rules that would take
-  over its pairs, each once, and they all have its value.
-- With no filter, the short list has an exception exactly when it's redundant in every weight that has
-  it, and has it once. Deleting any one from every weight changes no pair. A row counts exactly the
-  weights that have it. Its reason is true in all of them, and only varies if no one reason is.
-- With no filter, every pair in Flips is in exactly one cause, and no other pair is in any. Two of them
-  share a cause exactly when they have the same winning rules. Causes go by swing, then by number of
-  pairs, then by first pair, and a cause's pairs are in order of name.
+- The reason given is true. "Same as" names exactly the rules that would take over the exception's
+  pairs, and they all have its value. In the short list, the reason is true in every weight that has
+  the exception, and it's "varies by weight" only if no one reason is.
+- The pair that's chosen to show an exception is one that it governs, or failing that, one that it
+  covers. The short list looks only in the first weight that has it. If it covers no pair in that
+  weight, there's none to show.
+
+Causes:
+- Every pair in Flips is in exactly one cause, and no other pair is in any. Two flipping pairs share
+  a cause exactly when they have the same winning rules.
+- Causes go by swing, then by number of pairs, then by first pair. A cause's pairs go by name.
 - A cause's strip, its reason, and its tightest and loosest weights, with their spacings and rules, are
-  true of every one of its pairs. Its swing comes from those two spacings.
-- A filter never brings anything into Flips, Redundant or Causes that doesn't belong there, and never
-  changes a cause.
-- The pair that's chosen to show a redundant exception is one that it governs in its weight, or
-  failing that, one that it covers. There's none only if it covers no pair. For the short list,
-  that's in the first weight that has it.
+  true of every one of its pairs.
 
-One thing is proved of loading: if a name in a rule is shown as an `@` with more after it, it
-stands for a group, and never for a letter.
+A filter never brings anything into Flips, Redundant or Causes that doesn't belong there, and never
+changes a cause.
 
-The other proofs start from the loaded weights, and stop at what's handed to the screen. They all
-say that an answer is right if there is one, and don't rule out a crash or running out of memory.
+Just one thing is proved of loading: a name that a rule shows as a group's, such as `@T`, really is
+a group's, and never a letter's.
 
 ## What's only tested
 - Reading UFOs. Generated families are written out, and have to come back with the same groups and
   rules in each weight, zeros and fractions included. Refusing damaged ones is tested by examples.
-  That a zipped weight is never silently left out is tested on generated folders. Which links are
-  refused, and what's said of them, is tested on the built program.
-  The test fonts are made up, and none came from a font editor.
+  Which links are refused, and what's said of them, is tested on the built program. The test fonts
+  are made up, and none came from a font editor.
+- That a zipped weight is never silently left out. This is tested on generated folders, but only for
+  a `.ufoz`. Today a `.zip`, such as Bold.ufo.zip, is skipped without a word, so unzip it first. That
+  bug is in REVIEWS.md.
 - Working out a swing from its two spacings, which reason is given if more than one is true, and the
   weight that Enter chooses for a cause. The first two are compared with a plain model.
 - Which rows a filter keeps. For pairs and causes, that's compared with a plain model on generated families.
-- That a `^` is only given where it's needed, and in the short list a `!` too. That both of Redundant's
-  lists go by name.
+- That no `^` is needless in either list, and no `!` in the short list.
+- That both of Redundant's lists go by name.
 - Spelling a word, what each key does, including that Enter opens the chosen pair or cause, and all
   that's drawn. The count and the rows of an opened pair's other pairs are compared with a plain model.
 
