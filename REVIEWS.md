@@ -57,3 +57,63 @@ All of it was on the built program.
 - 18 weights of 2,500 glyphs and 39,000 rules each, with 1.3 million kerned pairs and 729,000 flips. It
   starts in 8 s. The first `5` takes 9 s and the first `a` 3 s, with no sign of work meanwhile. The other
   keys that I timed took under 0.3 s, and it held 330 MB.
+
+## 2027-01-08, of 280aa05
+A second look at the same code, where the review above didn't go.
+
+### Bug 1: a UFO whose name doesn't end in `.ufo` is left out without a word
+**Input.** A folder has the two weights of the table above, both unzipped and both UFO 3, but the second
+is called Bold.ufo3. (As I recall, FontForge gives a UFO 3 that ending. I couldn't check that here.) Run
+the program on the folder, and press `3`, and then `4` and `a`.
+
+**The right answer** is two weights, with T o in Flips and an empty short list. README.md and NOTES.md
+both say "Every UFO in a folder is a weight", and the only names that they say are skipped are hidden
+ones and zipped backups. The program does take Bold.ufo3 for a UFO: name the two on the command line,
+and it gives that answer.
+
+**What it did.** It loaded Light alone, and gave no warning. Flips says that nothing flips. The short list
+has `T o`, "1 of 1", "same as @T @o", though deleting that takes Bold's T o from +20 to -10. A UFO called
+just `Bold` is skipped too. The harm is that of the `.zip` above, but nothing here is zipped, so mending
+that bug alone would leave this one.
+
+### Bug 2, a small one: a word can't find Euro, sterling, degree or dcroat by name
+**Input.** A UFO has no glyphs folder, like the sample's. Its rules are `T dollar` -15, `T Euro` -20,
+`T sterling` -10, `T degree` +10 and `T dcroat` -40. Press `w`, and type `T$T€T£T°Tđ`.
+
+**The right answer** is 9 pairs, with those five spacings among them. NOTES.md says that a typed character
+is otherwise "a letter that has no value and the usual name", and these are the standard names.
+
+**What it did.** It listed T dollar and dollar T, and said "This family has no letter for ‘€’ ‘£’ ‘°’ ‘đ’",
+though Pairs has all four. `registered`, `scommaaccent` and `gcommaaccent` aren't found either. This only
+matters where no weight gives the letter a Unicode value.
+
+### For the owner to decide
+I saw each of these. None breaks a written rule, but each could hurt.
+
+1. **Should it warn if two weights give one character to different letters?** Я is `Ya-cy` in Light and
+   `uni042F` in Bold, and T before it is -40 and +20. The word `TЯ` shows Bold as `·`, and Flips is empty.
+   And if Bold gives a's Unicode value to `a.alt`, the word `Ta` shows Bold's spacing for T a, -40, where
+   Bold would set T a.alt, +20.
+2. **Should a weight with no rules, beside others that have some, get a warning?** With the table's
+   Bold.ufo/kerning.plist lost, Flips is empty, and the short list offers `T o`, "1 of 2", which Bold needs
+   once the file is back. Neither of those lists shows that Bold is empty.
+3. **Should it say that kerning in features.fea isn't read?** A `kern` feature with `pos T o -40;` is
+   ignored, and neither the screen nor README.md mentions that.
+4. **Should an opened pair wrap its rules' names?** NOTES.md says that long names "can look alike until
+   opened", but they're cut there too. At 80 columns, an overridden rule is shown only as
+   `alefHamzaabove-ar.fina.short @guillemo…`, so it takes a wider window to tell which group it names.
+
+### What I tried, with no fault found
+All of it was on the built program.
+- 30,000 random keys on 100 generated families, with the screen compared with a new model after each key.
+  That covered the selected row and the count of all five lists, filters and words as they're typed, an
+  opened pair's weights, rules and other pairs, opened causes, Tab, the help, and Esc back through them all.
+- UFOs' names with a newline, a backslash, a leading dash, Japanese, or bytes that aren't UTF-8. Paths with
+  `.`, `..` and extra slashes, absolute links that stay in the folder, and the order of 60 weights with ties.
+- SIGTERM, SIGINT, SIGHUP and SIGQUIT, which all put the terminal back. Ctrl-Z while typing, a closed
+  terminal, piped input or output, NO_COLOR, the wheel, keys that aren't UTF-8, and a pasted word of 90,000
+  characters. An opened pair of 18 weights, on screens down to 60 by 14 and 40 by 20.
+- 6 weights with every group rule also written out as letter pairs, for 1.5 million redundant exceptions.
+  It starts in 8 s, the first `a` takes 7 s, a filter on the full list takes 0.3 s a key, and it held 1.2 GB.
+- 7 weights of 20,000 glyph files, all in one group, for 8 million pairs. It starts in 16 s, the first `a`
+  takes 11 s, and a pair whose rule governs 3 million others opens in 2 s.
