@@ -64,7 +64,7 @@ test "a font has to be named, and has to exist" {
 }
 
 test "a zipped weight is refused, beside another, alone in its folder or named" {
-  name = each("Bold.ufoz", "Bold.UFOZ")
+  name = each("Bold.ufoz", "Bold.UFOZ", "Bold.ufo.zip", "Bold.zip", "Bold.ZIP", "Archive.zip")
   Fs.files["fonts/{name}"] = copy "PK".bytes
   if each(true, false) { io.rename("A.ufo", "fonts/Light.ufo") }
   Env.arguments = [each("fonts", "fonts/{name}")]

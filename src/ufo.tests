@@ -103,6 +103,21 @@ fn refusal(source: Path) -> Text {
   panic("it was accepted")
 }
 
+// T o flips, and Bold needs its exception, though Light doesn't.
+fn write_light_and_bold(bold_folder: Str = "Bold.ufo") {
+  var rng = random.new(1)
+  write_weight(edit rng, "fonts/Light.ufo", weight_of("@T @o -40, T o -40", "Light"), 300)
+  write_weight(edit rng, "fonts/{bold_folder}", weight_of("@T @o -10, T o 20", "Bold"), 700)
+}
+
+fn expect_light_and_bold() {
+  loaded = load(["fonts"])
+  expect loaded.weights.map(weight => weight.name) == ["Light", "Bold"]
+  expect loaded.flipping.map(id => loaded.pair(id)) == [pair_of("T o")]
+  expect loaded.weights.map(weight => weight.spacing(pair_of("T o"))) == [-40.0, 20.0]
+  expect redundancy.short_list(loaded.weights).is_empty()
+}
+
 test "groups and rules are read, and a group isn't confused with the letter that it's named for" {
   write_ufo("A.ufo")
   write_plist(
@@ -164,29 +179,33 @@ test "a folder's weights go from light to bold, and those that are named keep th
 
 test "a zipped weight doesn't stop me from naming the others" {
   write_ufo("fonts/Light.ufo")
-  Fs.files["fonts/Bold.ufoz"] = []
+  Fs.files["fonts/{each("Bold.ufoz", "Bold.ufo.zip")}"] = []
   expect weight_names(["fonts/Light.ufo"]) == ["Light"]
 }
 
 test "a zipped backup or a hidden file is skipped, unless I name it" {
-  var rng = random.new(1)
-  write_weight(edit rng, "fonts/Light.ufo", weight_of("T o -40", "Light"), 300)
-  write_weight(edit rng, "fonts/Bold.ufo", weight_of("T o 20", "Bold"), 700)
-  for name in ["Bold.ufoz", "._Black.ufoz"] {
+  write_light_and_bold()
+  for name in ["Bold.ufoz", "._Black.ufoz", "Bold.zip", "Bold.ufo.zip", ".old.zip"] {
     Fs.files["fonts/{name}"] = []
     expect refusal("fonts/{name}").starts_with("fonts/{name}: is zipped")
   }
 
-  loaded = load(["fonts"])
-  expect loaded.flipping.map(id => loaded.pair(id)) == [pair_of("T o")]
-  expect loaded.weights.map(weight => weight.spacing(pair_of("T o"))) == [-40.0, 20.0]
+  expect_light_and_bold()
+}
+
+test "a zip is no backup of a folder that isn't a weight" {
+  write_light_and_bold()
+  for name in ["Bold.zip", "proofs.zip"] { Fs.files["fonts/{name}"] = [] }
+  if each(true, false) { io.make_folders("fonts/proofs") }
+  expect refusal("fonts").starts_with("fonts/proofs.zip: is zipped")
 }
 
 test "what I name isn't called zipped if it's missing, a UFO's folder or another kind of file" {
-  expect load(["A.ufoz"]) fails io.Error { reason: :missing, .. }
-  write_ufo("A.ufoz", info("Bold", 700))
-  expect weight_names(["A.ufoz"]) == ["Bold"]
-  expect load(["A.ufoz/metainfo.plist"]) fails io.Error { reason: :not_folder, .. }
+  ending = each("ufoz", "zip")
+  expect load(["A.{ending}"]) fails io.Error { reason: :missing, .. }
+  write_ufo("A.{ending}", info("Bold", 700))
+  expect weight_names(["A.{ending}"]) == ["Bold"]
+  expect load(["A.{ending}/metainfo.plist"]) fails io.Error { reason: :not_folder, .. }
 }
 
 // How a weight's UFO, or its zip, is in a folder.
