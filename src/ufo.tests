@@ -222,27 +222,35 @@ fn Stored.path(self, weight: Str, ending: Str) -> Text? {
   }
 }
 
-test "every weight in a folder is loaded, or else one that's only there zipped is named" (
-  choices: [(Stored, Stored); 4],
+// A zip's ending may take the place of its folder's, or come after it.
+table Zip     | ending: Str | keeps_ufo: Bool {
+  ufoz        | "ufoz"      | false
+  zip         | "zip"       | false
+  ufo_as_ufoz | "ufo.ufoz"  | true
+  ufo_as_zip  | "ufo.zip"   | true
+}
+
+test "every weight in a folder is loaded, or else the first that's only there zipped is named" (
+  choices: [(Stored, Stored, Zip); 4],
 ) {
   write_ufo("fonts/Light.ufo")
   var weights: List<Text> = ["Light"], only_zipped = List<Text>()
   for at, name in ["Bold", "bold", "Bold.2", "SemiBold"] {
-    (unzipped, zipped) = choices[at]
+    (unzipped, zipped, kind) = choices[at]
     if unzipped.path(name, "ufo") is some(path) { write_ufo(path, info(name, 700)) }
-    if zipped.path(name, "ufoz") is some(path) {
+    if zipped.path(name, kind.ending) is some(path) {
       Fs.files[path] = []
-      if zipped.is_visible() and not unzipped.is_visible() { only_zipped.push(path) }
+      has_its_folder = if kind.keeps_ufo { unzipped == zipped } else { unzipped.is_visible() }
+      if zipped.is_visible() and not has_its_folder { only_zipped.push(path) }
     }
 
     if unzipped.is_visible() or zipped.is_visible() { weights.push(name) }
   }
 
-  if only_zipped.is_empty() {
-    expect weight_names(["fonts"]).sorted() == weights.sorted()
+  if only_zipped.min() is some(first) {
+    expect refusal("fonts").starts_with("{first}: is zipped")
   } else {
-    message = refusal("fonts")
-    expect only_zipped.any(path => message.starts_with("{path}: is zipped"))
+    expect weight_names(["fonts"]).sorted() == weights.sorted()
   }
 }
 
