@@ -13,7 +13,7 @@
 4. A pair is listed as flipping exactly when one weight tightens it and another loosens it.
 5. The pairs that a rule is said to govern are exactly those for which it wins.
 6. My font's files are never changed, and kerning that's damaged or ambiguous is refused.
-7. A weight in my folder is never silently left out because it's zipped.
+7. A weight directly in my folder is never silently left out because it's a `.zip` or `.ufoz`.
 8. A rule that's shown as a group's really is a group's.
 9. Every pair in Flips belongs to exactly one cause, and no other pair belongs to any.
 10. A cause's swing, strip, rules and reason are true of every one of its pairs.
@@ -31,11 +31,11 @@
 - Every UFO in a folder is a weight, even an italic.
 - Weights keep the order in which they're named. Those in a folder go by weight class, which is 400
   if a font gives none, and then by file name.
-- In a folder, `.ufo` and `.ufoz` may be in any case, and names that begin with a dot are skipped.
-- A `.ufoz` is refused as zipped, with exit code 1, whether it's named or is in a folder. If a folder
-  has several, the message names the first.
-- In a folder, a `.ufoz` beside a `.ufo` of the same name is a backup, and is skipped. Up to their
-  endings the names have to match exactly, so Bold.ufoz is no backup of bold.ufo.
+- `.ufo`, `.ufoz` and `.zip` may be in any case. In a folder, names that begin with a dot are skipped.
+- A `.ufoz` or a `.zip` is refused as zipped, with exit code 1, whatever it holds, and whether it's
+  named or is in a folder. If a folder has several, the message names the first.
+- Up to its last ending, a backup's name has to match its folder's exactly. So Bold.zip is no backup
+  of bold.ufo, and Bold.ufo.zip is none of Bold.UFO.
 - An unzipped UFO whose name still ends in `.ufoz` loads if it's named. In a folder, it's taken for
   a zipped one.
 - A weight is called by its style name, or by its folder if that's missing or shared. If two would

@@ -12,8 +12,9 @@ Each weight is a UFO 3 folder, as font editors save or export. Every UFO in a fo
 if the italics are there too, name just the uprights.
 
 A family that can only be partly read is refused, with a message that says where:
-- Unzip a `.ufoz`, or name just the other weights. In a folder, one that has a `.ufo` of the same
-  name beside it is a backup, and is skipped.
+- Unzip a `.ufoz` or a `.zip`, or name just the weights that you want. In a folder, one that's named
+  for a weight's folder beside it, as Bold.zip and Bold.ufo.zip are for Bold.ufo, is a backup, and is
+  skipped.
 - If a rule names an old-style group, such as `@MMK_L_T`, begin that name with `public.kern1.` or
   `public.kern2.`, in both groups.plist and kerning.plist.
 - If a link leads out of its folder, put a copy in its place.
@@ -140,9 +141,8 @@ a group's, and never a letter's.
   rules in each weight, zeros and fractions included. Refusing damaged ones is tested by examples.
   Which links are refused, and what's said of them, is tested on the built program. The test fonts
   are made up, and none came from a font editor.
-- That a zipped weight is never silently left out. This is tested on generated folders, but only for
-  a `.ufoz`. Today a `.zip`, such as Bold.ufo.zip, is skipped without a word, so unzip it first. That
-  bug is in REVIEWS.md.
+- That a weight is never silently left out because it's a `.ufoz` or a `.zip`. This is tested on
+  generated folders.
 - Working out a swing from its two spacings, which reason is given if more than one is true, and the
   weight that Enter chooses for a cause. The first two are compared with a plain model.
 - Which rows a filter keeps. For pairs and causes, that's compared with a plain model on generated families.

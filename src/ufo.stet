@@ -51,6 +51,13 @@ fn strip_ending(name: Str, ending: Str) -> Str? {
   if name.lower_ascii().ends_with(ending) { name[..name.size - ending.size] } else { none }
 }
 
+// Returns the rest of the name, if it ends as a zip's does.
+fn zip_stem(name: Str) -> Str? { strip_ending(name, ".ufoz") else strip_ending(name, ".zip") }
+
+fn is_backup(stem: Str, weight_folders: [Text]) -> Bool {
+  weight_folders.any(folder => folder == stem or strip_ending(folder, ".ufo") == stem)
+}
+
 fn zipped(file: Path) -> Unusable {
   advice = "unzip it, or name just the weights that you want"
   Unusable { message: "{file.display()}: is zipped, so {advice}" }
@@ -58,7 +65,7 @@ fn zipped(file: Path) -> Unusable {
 
 fn find_fonts(source: Path) -> List<Font> {
   names = io.list_names(source).filter(name => not name.starts_with(".")) catch problem {
-    if problem.reason is :not_folder and strip_ending(source.display(), ".ufoz") is not none {
+    if problem.reason is :not_folder and zip_stem(source.display()) is not none {
       fail zipped(source)
     }
 
@@ -67,13 +74,14 @@ fn find_fonts(source: Path) -> List<Font> {
 
   if names.has("metainfo.plist") { return [read_font(source)] }
 
+  weight_folders = names.filter(name => strip_ending(name, ".ufo") is not none)
   var fonts = List<Font>()
   for name in names {
-    if strip_ending(name, ".ufo") is not none {
-      fonts.push(read_font("{source}/{name}"))
-    } else if strip_ending(name, ".ufoz") is some(stem) {
-      is_backup = names.any(other => strip_ending(other, ".ufo") == stem)
-      if not is_backup { fail zipped("{source}/{name}") }
+    path: Path = "{source}/{name}"
+    if weight_folders.has(name) {
+      fonts.push(read_font(path))
+    } else if zip_stem(name) is some(stem) and not is_backup(stem, weight_folders) {
+      fail zipped(path)
     }
   }
 
