@@ -1,6 +1,7 @@
 import file_details
 import random { Rng }
 import system { FakeDisk }
+import ./causes
 import ./fixtures { pair_of, rule_of, weight_of, wide_weights }
 import ./redundancy
 import ./words
@@ -206,6 +207,33 @@ test "what I name isn't called zipped if it's missing, a UFO's folder or another
   write_ufo("A.{ending}", info("Bold", 700))
   expect weight_names(["A.{ending}"]) == ["Bold"]
   expect load(["A.{ending}/metainfo.plist"]) fails io.Error { reason: :not_folder, .. }
+}
+
+test "a UFO is a weight though its name doesn't end in .ufo, and what isn't a UFO is skipped" {
+  bold = each("Bold.ufo3", "Bold", "Bold.ufoz")
+  write_light_and_bold(bold)
+  expect_light_and_bold()
+
+  for name in ["{bold}.zip", "notes.txt"] { Fs.files["fonts/{name}"] = [] }
+  io.make_folders("fonts/empty")
+  io.make_folders("docs")
+  file_details.make_symlink("../docs", "fonts/docs")
+  write_ufo("fonts/old/Black.ufo")
+  expect_light_and_bold()
+}
+
+test "a UFO 2 is refused, though its name doesn't end in .ufo" {
+  write_light_and_bold("Bold.ufo3")
+  write_plist("fonts/Bold.ufo3/metainfo.plist", "<key>formatVersion</key><integer>2</integer>")
+  expect refusal("fonts")
+    == "fonts/Bold.ufo3/metainfo.plist:2: only UFO 3 can be read, so save the font as that"
+}
+
+test "an unzipped copy of a weight is another weight" {
+  for bold in ["Bold.ufo", "Bold.ufo.bak"] { write_light_and_bold(bold) }
+  loaded = load(["fonts"])
+  expect loaded.weights.map(weight => weight.name) == ["Light", "Bold", "Bold.ufo.bak"]
+  expect causes.find(loaded).map(cause => cause.flip.strip) == [[:tightens, :loosens, :loosens]]
 }
 
 // How a weight's UFO, or its zip, is in a folder.
