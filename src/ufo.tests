@@ -236,6 +236,23 @@ test "an unzipped copy of a weight is another weight" {
   expect causes.find(loaded).map(cause => cause.flip.strip) == [[:tightens, :loosens, :loosens]]
 }
 
+test "however a UFO's name ends, it's loaded in its place, or refused if it's damaged" (
+  drawn: Text,
+) {
+  ending = each("", ".UFO", ".ufo.bak", ".ufoz", ".ZIP", drawn.first_bytes(20))
+  name = "B" + ending.replace("/", "").replace("\0", "")
+  write_ufo("fonts/A.ufo", info("Bold", 700))
+  write_ufo("fonts/C.ufo", info("Light", 300))
+  is_linked = each(false, true)
+  stored = if is_linked { "old/B" } else { name[..] }
+  write_ufo("fonts/{stored}", info("Regular", 400))
+  if is_linked { file_details.make_symlink("old/B", "fonts/{name}") }
+  expect weight_names(["fonts"]) == ["Light", "Regular", "Bold"]
+
+  Fs.files["fonts/{stored}/metainfo.plist"] = []
+  expect refusal("fonts").ends_with("/metainfo.plist:1: expected <")
+}
+
 // How a weight's UFO, or its zip, is in a folder.
 type Stored = absent | hidden | lower | upper
 
