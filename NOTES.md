@@ -1,8 +1,9 @@
 # Notes
 
 ## Open questions
-- Should the short list have the marks `!` and `^`? Its ticket doesn't name them. It has them, since
-  two of its rows can each be redundant only because of the other, and rule 3 says that I'm told so.
+- Is a link that isn't called `.ufo` a weight, if it leads to a UFO inside my folder? The ticket skips
+  "other links and folders that can't be looked into". This one can be looked into, and would load if it
+  were called `.ufo`, so by rule 7 it's a weight.
 
 ## What must always hold
 1. The spacing that I see comes from the most specific rule: two letters, then a letter and a group,
@@ -13,7 +14,8 @@
 4. A pair is listed as flipping exactly when one weight tightens it and another loosens it.
 5. The pairs that a rule is said to govern are exactly those for which it wins.
 6. My font's files are never changed, and kerning that's damaged or ambiguous is refused.
-7. A weight directly in my folder is never silently left out because it's a `.zip` or `.ufoz`.
+7. A weight directly in my folder is never silently left out because it's a `.zip` or `.ufoz`, or
+   because of how its folder's name ends.
 8. A rule that's shown as a group's really is a group's.
 9. Every pair in Flips belongs to exactly one cause, and no other pair belongs to any.
 10. A cause's swing, strip, rules and reason are true of every one of its pairs.
@@ -28,7 +30,9 @@
 - Redundancy is judged by weight, so the full list can have an exception for Light while Bold needs it.
 - A letter that no weight draws still counts. So a deleted letter that's left in a group has pairs,
   and can keep an exception from being called redundant.
-- Every UFO in a folder is a weight, even an italic.
+- In a folder, whatever is called `.ufo` has to be a sound UFO, or it's refused. A folder or a link
+  with another name is skipped if it can't be looked into. For a link that leads out, a line of the
+  runtime's advice is printed all the same.
 - Weights keep the order in which they're named. Those in a folder go by weight class, which is 400
   if a font gives none, and then by file name.
 - `.ufo`, `.ufoz` and `.zip` may be in any case. In a folder, names that begin with a dot are skipped.
@@ -36,8 +40,8 @@
   named or is in a folder. If a folder has several, the message names the first.
 - Up to its last ending, a backup's name has to match its folder's exactly. So Bold.zip is no backup
   of bold.ufo, and Bold.ufo.zip is none of Bold.UFO.
-- An unzipped UFO whose name still ends in `.ufoz` loads if it's named. In a folder, it's taken for
-  a zipped one.
+- A folder is never taken for a zip, whatever its name. A link that has a zip's name is, unless it's
+  found to be a weight.
 - A weight is called by its style name, or by its folder if that's missing or shared. If two would
   still have the same name, every weight is called by its path.
 - In a table, a weight's name gets up to a third of the screen. A longer one is shown by the weight's

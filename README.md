@@ -8,8 +8,9 @@ whose direction flips between weights, and the causes of those flips.
     tmp/main sample                                            # a folder of UFOs
     tmp/main sample/Sample-Light.ufo sample/Sample-Bold.ufo    # or the weights that you choose
 
-Each weight is a UFO 3 folder, as font editors save or export. Every UFO in a folder is a weight, so
-if the italics are there too, name just the uprights.
+Each weight is a UFO 3 folder, as font editors save or export. Every folder directly inside yours that
+has a metainfo.plist is a weight, however its name ends, unless it's hidden. So if the italics are there
+too, or a copy such as Bold.ufo.bak, name just the weights that you want.
 
 A family that can only be partly read is refused, with a message that says where:
 - Unzip a `.ufoz` or a `.zip`, or name just the weights that you want. In a folder, one that's named
@@ -141,8 +142,8 @@ a group's, and never a letter's.
   rules in each weight, zeros and fractions included. Refusing damaged ones is tested by examples.
   Which links are refused, and what's said of them, is tested on the built program. The test fonts
   are made up, and none came from a font editor.
-- That a weight is never silently left out because it's a `.ufoz` or a `.zip`. This is tested on
-  generated folders.
+- That a weight is never silently left out because it's a `.ufoz` or a `.zip`, or because of how its
+  folder's name ends. This is tested on generated folders.
 - Working out a swing from its two spacings, which reason is given if more than one is true, and the
   weight that Enter chooses for a cause. The first two are compared with a plain model.
 - Which rows a filter keeps. For pairs and causes, that's compared with a plain model on generated families.

@@ -74,14 +74,14 @@ fn find_fonts(source: Path) -> List<Font> {
 
   if names.has("metainfo.plist") { return [read_font(source)] }
 
-  weight_folders = names.filter(name => strip_ending(name, ".ufo") is not none)
+  weight_folders = names.filter(name => is_weight(source, name))
   var fonts = List<Font>()
   for name in names {
     path: Path = "{source}/{name}"
     if weight_folders.has(name) {
       fonts.push(read_font(path))
     } else if zip_stem(name) is some(stem) and not is_backup(stem, weight_folders) {
-      fail zipped(path)
+      if io.stat_no_follow(path)?.kind != :folder { fail zipped(path) }
     }
   }
 
@@ -91,6 +91,17 @@ fn find_fonts(source: Path) -> List<Font> {
 
   fonts.sort_by(font => font.weight_class)
   fonts
+}
+
+// A .ufo counts even with no metainfo.plist, so that a damaged one is refused.
+fn is_weight(source: Path, name: Str) -> Bool {
+  if strip_ending(name, ".ufo") is not none { return true }
+
+  // What can't be looked into is skipped, but a failing disk mustn't hide a weight. A link that
+  // leads out is denied, and a loop of links is invalid.
+  io.exists("{source}/{name}/metainfo.plist") catch io.Error { reason: :denied | :invalid, .. } {
+    false
+  }
 }
 
 fn read_font(folder: Path) -> Font {

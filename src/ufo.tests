@@ -253,6 +253,42 @@ test "however a UFO's name ends, it's loaded in its place, or refused if it's da
   expect refusal("fonts").ends_with("/metainfo.plist:1: expected <")
 }
 
+test "what has no metainfo.plist, or can't be looked into, is skipped unless it's a .ufo" {
+  write_light_and_bold()
+  name = each("other", "other.ufo")
+  match each(0..4) {
+    0 => Fs.files["fonts/{name}"] = []
+    1 => write_plist("fonts/{name}/kerning.plist", "")
+    2 => {
+      write_ufo("fonts/{name}")
+      file_details.chmod("fonts/{name}", 0)
+    }
+    else => {
+      write_ufo("outside")
+      file_details.make_symlink("loop", "fonts/loop")
+      file_details.make_symlink(each("../outside", "gone", "loop"), "fonts/{name}")
+    }
+  }
+
+  if name == "other" { expect_light_and_bold() } else { expect load(["fonts"]) fails }
+}
+
+test "a folder isn't taken for a zip, though a link to one that's gone is" {
+  write_light_and_bold()
+  ending = each("zip", "ufoz")
+  io.make_folders("fonts/proofs.{ending}")
+  expect_light_and_bold()
+  file_details.make_symlink("gone", "fonts/Black.{ending}")
+  expect refusal("fonts").starts_with("fonts/Black.{ending}: is zipped")
+}
+
+test "a disk that fails while a folder is searched never leaves a weight out" {
+  write_light_and_bold("Bold")
+  Fs.failing_calls = [each(0..40)]
+  names = weight_names(["fonts"]) catch io.Error { reason: :other, .. } { return }
+  expect names == ["Light", "Bold"]
+}
+
 // How a weight's UFO, or its zip, is in a folder.
 type Stored = absent | hidden | lower | upper
 

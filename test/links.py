@@ -41,9 +41,9 @@ def replace_by_link(part, moved, kind):
     os.symlink(target, part)
 
 
-def expect(part, moved_to, kind, sources, message):
+def expect(part, moved_to, kind, sources, message, ufos=UFOS):
     with tempfile.TemporaryDirectory(dir=os.getcwd()) as top:
-        for ufo in UFOS:
+        for ufo in ufos:
             write_ufo(f"{top}/{ufo}")
         replace_by_link(f"{top}/{part}", f"{top}/{moved_to}/shared", kind)
         run = subprocess.run(
@@ -68,3 +68,11 @@ for kind, sources in itertools.product(["relative", "absolute", "chained"], [FOL
 
     expect(BOLD, "fonts", kind, sources, LOADED)
     expect(BOLD, ".", kind, sources, LOADED if BOLD in sources else refusal(BOLD))
+
+    # A link out is skipped if it isn't called .ufo, but a metainfo.plist that's one hides no weight.
+    if sources == FOLDER:
+        bare = "fonts/Bold"
+        expect(bare, ".", kind, sources, LOADED, ufos=[bare, BOLD])
+        expect(bare, ".", kind, sources, "fonts: has no metainfo.plist", ufos=[bare])
+        part = f"{bare}/metainfo.plist"
+        expect(part, ".", kind, sources, refusal(part), ufos=[bare, BOLD])
