@@ -74,6 +74,24 @@ test "a zipped weight is refused, beside another, alone in its folder or named" 
     == ["kerning: fonts/{name}: is zipped, so unzip it, or name just the weights that you want"]
 }
 
+test "kerning that names groups is refused without its groups.plist" {
+  Terminal.attached = false
+  Env.arguments = ["Light.ufo"]
+  io.rename("A.ufo", "Light.ufo")
+  Fs.files["Light.ufo/kerning.plist"] = concat([
+    "<plist><dict>",
+    "<key>public.kern1.T</key><dict><key>public.kern2.o</key><real>-40</real></dict>",
+    "<key>T</key><dict><key>public.kern2.o</key><real>-70</real><key>o</key><real>0</real></dict>",
+    "</dict></plist>",
+  ])
+  expect main() == 1
+  expect Log.lines == ["kerning: Light.ufo/groups.plist: is missing, but the kerning names groups"]
+
+  // @o is left undefined.
+  Fs.files["Light.ufo/groups.plist"] = copy "<plist><dict><key>public.kern1.T</key><array><string>T</string></array></dict></plist>".bytes
+  expect main() == 1 and Log.lines[1].contains("can't use the terminal")
+}
+
 test "a file that's shared by a link is refused as a link" {
   Fs.files["fonts/Light.ufo/metainfo.plist"] = Fs.files["A.ufo/metainfo.plist"]
   Fs.files["fonts/Light.ufo/groups.plist"] = copy "<plist><dict/></plist>".bytes

@@ -136,6 +136,15 @@ test "groups and rules are read, and a group isn't confused with the letter that
   expect weight.rules_for(pair_of("T o")) == [rule_of("T o")]
 }
 
+test "kerning that names only letters needs no groups.plist, even beside a group with no rules" {
+  write_ufo("A.ufo")
+  write_plist(
+    "A.ufo/kerning.plist",
+    rule_entry("T", "o", "0") + each("", "<key>public.kern1.T</key><dict/>"),
+  )
+  expect load(["A.ufo"]).weights[0].rules.keys() == [rule_of("T o")]
+}
+
 test "a fraction in an <integer> is read as written" {
   write_ufo("A.ufo")
   write_plist("A.ufo/kerning.plist", rule_entry("T", "o", "-12.5").replace("real", "integer"))
