@@ -36,14 +36,26 @@ pub fn load(sources: [Path]) -> Family {
   var weights = List<Weight>(), drawn = List<Glyph>()
   names = titles(fonts)
   for at, font in fonts {
-    var weight = Weight { name: names[at] }
-    read_plist("{font.folder}/groups.plist", top => add_groups(edit weight, top))
-    read_plist("{font.folder}/kerning.plist", top => add_rules(edit weight, top))
+    weights.push(read_weight(font.folder, names[at]))
     add_glyphs(edit drawn, "{font.folder}/glyphs")
-    weights.push(weight)
   }
 
   Family.new(weights, drawn)
+}
+
+fn groups_file(folder: Path) -> Path { "{folder}/groups.plist" }
+
+fn read_weight(folder: Path, name: Str) -> Weight {
+  // Without its groups, a rule would cover nothing, and exceptions to it would look redundant.
+  claim if succeeds {
+    any io.read_text(path, _) returned _ { identical(path, groups_file(folder)) }
+      or every rule, _ in result.rules { rule.letter_count() == 2 }
+  }
+
+  var weight = Weight { name }
+  read_plist(groups_file(folder), top => add_groups(edit weight, top))
+  read_plist("{folder}/kerning.plist", top => add_rules(edit weight, top))
+  weight
 }
 
 // Returns the rest of the name, if it has this ending in any case.

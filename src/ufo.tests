@@ -178,6 +178,27 @@ test "each weight's groups and rules come back as they were written" (seed: u32)
   }
 }
 
+test "a lost groups.plist is refused if a rule names a group, and else changes no spacing" (
+  small: fixtures.SmallWeight,
+) {
+  var rng = random.new(1)
+  weight = small.build()
+  for name in ["A", "B"] {
+    write_weight(edit rng, "fonts/{name}.ufo", weight)
+    write_plist("fonts/{name}.ufo/groups.plist", groups_entries(edit rng, weight))
+  }
+
+  lost = "fonts/{each("A", "B")}.ufo/groups.plist"
+  _ = Fs.files.swap_remove(lost)
+  if weight.rules.any((rule, _) => "{rule}".contains("@")) {
+    expect refusal("fonts") == "{lost}: is missing, but the kerning names groups"
+  } else {
+    for loaded in load(["fonts"]).weights {
+      expect fixtures.small_pairs().all(pair => loaded.spacing(pair) == weight.spacing(pair))
+    }
+  }
+}
+
 test "a folder's weights go from light to bold, and those that are named keep their order" {
   write_ufo("fonts/B.ufo", info("Bold", 700))
   write_ufo("fonts/L.ufo", info("Light", 300))
