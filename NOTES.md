@@ -21,6 +21,7 @@
 10. A cause's swing, strip, rules and reason are true of every one of its pairs.
 11. With no filter, an exception is in the short list exactly when it's redundant in every weight that
     has it, and it's there once.
+12. Kerning that names groups is never loaded without its groups.plist.
 
 ## Other rules
 - A letter and a group beats a group and a letter. An opened pair says when this decided its spacing.
@@ -54,8 +55,10 @@
   `@MMK_L_T`. That name is still accepted after a `public.kern` prefix, anywhere in groups.plist, and
   in kerning.plist if it has no rules under it. A lone `@` is a letter.
 - A fraction in an `<integer>` is read as written.
-- A UFO with no groups.plist or kerning.plist has no groups or no rules. If the file is there and
-  can't be read, or is a link to one that's gone, that's refused with exit code 1.
+- A UFO with no groups.plist is refused with exit code 1 if a rule names a group, and otherwise has no
+  groups. A group in kerning.plist with no rules under it doesn't count.
+- If groups.plist or kerning.plist is there and can't be read, or is a link to one that's gone, that's
+  refused with exit code 1.
 - A UFO needs no glyphs folder. If it has one, its contents.plist and each glyph that's listed there
   have to be readable, or it's refused.
 - A link that leads out of its UFO is refused with exit code 1, and so is a UFO that's a link out of
@@ -64,7 +67,7 @@
 - A glyph's file can't be a link out of the glyphs folder either. Nor can contents.plist, unless its
   UFO is named on the command line.
 - A link into a subfolder that I have no permission to enter is reported as one that leads out.
-- A rule may name a group that isn't defined. It covers no pair.
+- Where there's a groups.plist, a rule may name a group that it doesn't define.
 - The family's letters are all that any weight draws, groups or kerns. A weight's rules apply to a
   letter whether or not that weight draws it.
 - A typed character is the first letter that has its Unicode value, in any weight. Failing that,

@@ -16,6 +16,7 @@ A family that can only be partly read is refused, with a message that says where
 - Unzip a `.ufoz` or a `.zip`, or name just the weights that you want. In a folder, one that's named
   for a weight's folder beside it, as Bold.zip and Bold.ufo.zip are for Bold.ufo, is a backup, and is
   skipped.
+- If the kerning names groups and groups.plist is missing, restore that file.
 - If a rule names an old-style group, such as `@MMK_L_T`, begin that name with `public.kern1.` or
   `public.kern2.`, in both groups.plist and kerning.plist.
 - If a link leads out of its folder, put a copy in its place.
@@ -134,8 +135,10 @@ Causes:
 A filter never brings anything into Flips, Redundant or Causes that doesn't belong there, and never
 changes a cause.
 
-Just one thing is proved of loading: a name that a rule shows as a group's, such as `@T`, really is
-a group's, and never a letter's.
+Just two things are proved of loading:
+- A name that a rule shows as a group's, such as `@T`, really is a group's, and never a letter's.
+- A UFO whose rules name a group is never accepted unless its own groups.plist was read. That other
+  UFOs are accepted without one is only tested.
 
 ## What's only tested
 - Reading UFOs. Generated families are written out, and have to come back with the same groups and

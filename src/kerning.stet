@@ -21,6 +21,8 @@ pub Rule is Shown {
 
 pub fn Rule.is_exception(self) -> Bool { @first is :letter(_) or @second is :letter(_) }
 
+pub fn Rule.names_group(self) -> Bool { @first is :group(_) or @second is :group(_) }
+
 pub data Weight {
   name: Text,
   first_groups: Groups = Groups.new(),

@@ -46,15 +46,26 @@ pub fn load(sources: [Path]) -> Family {
 fn groups_file(folder: Path) -> Path { "{folder}/groups.plist" }
 
 fn read_weight(folder: Path, name: Str) -> Weight {
+  claim if succeeds { has_no_false_group(result) }
+
   // Without its groups, a rule would cover nothing, and exceptions to it would look redundant.
   claim if succeeds {
     any io.read_text(path, _) returned _ { identical(path, groups_file(folder)) }
       or every rule, _ in result.rules { rule.letter_count() == 2 }
   }
 
-  var weight = Weight { name }
-  read_plist(groups_file(folder), top => add_groups(edit weight, top))
+  var weight = Weight { name }, has_groups_file = false
+  read_plist(groups_file(folder), top => {
+    has_groups_file = true
+    add_groups(edit weight, top)
+  })
+
   read_plist("{folder}/kerning.plist", top => add_rules(edit weight, top))
+  if not has_groups_file and weight.rules.any((rule, _) => rule.names_group()) {
+    reason = "is missing, but the kerning names groups"
+    fail Unusable { message: "{groups_file(folder).display()}: {reason}" }
+  }
+
   weight
 }
 

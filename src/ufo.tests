@@ -84,11 +84,11 @@ fn kerning_entries(edit rng: Rng, weight: Weight) -> Text {
   dict_entries(edit rng, rows)
 }
 
-// A file that would be empty may be left out.
+// A file that would be empty may be left out, unless a rule needs it.
 fn write_weight(edit rng: Rng, folder: Str, weight: Weight, class: Int = 400) {
   write_ufo(folder, info(weight.name, class))
   has_groups = weight.first_groups.group_of.size + weight.second_groups.group_of.size > 0
-  if has_groups or rng.chance(0.5) {
+  if has_groups or weight.rules.any((rule, _) => rule.names_group()) or rng.chance(0.5) {
     write_plist("{folder}/groups.plist", groups_entries(edit rng, weight))
   }
 
