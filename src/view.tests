@@ -1,4 +1,5 @@
 // A Session runs the view with no terminal.
+import io
 import system { FakeDisk }
 import ./family { Family, Glyph }
 import ./fixtures { SmallWeight, all_pairs, plain_winner, small_letters, small_pairs, weight_of }
@@ -199,6 +200,56 @@ test "a word lists its pairs, kerned or not, whatever the filter is" {
   expect rows[4..7] == ["T e 0* -50 T e", "e r · · no rule", "r v -5* +12.5* r v"]
   expect rows_after("wTerv{down}\r\r")[0] == "e r"
   expect rows_after("wTe1").has("This family has no letter for ‘1’")
+}
+
+fn save_plist(file: Path, entries: Str) { io.save(file, "<plist><dict>{entries}</dict></plist>") }
+
+// Writes a weight that draws these glyphs, and has one rule, for T and the last of them.
+fn write_font(name: Str, glyphs: [Glyph], amount: Int) {
+  folder: Path = "fonts/{name}.ufo"
+  io.make_folders("{folder}/glyphs")
+  save_plist("{folder}/metainfo.plist", "<key>formatVersion</key><integer>3</integer>")
+  cell = "<key>{glyphs[glyphs.size - 1].name}</key><integer>{amount}</integer>"
+  save_plist("{folder}/kerning.plist", "<key>T</key><dict>{cell}</dict>")
+  files = glyphs.map(glyph => "<key>{glyph.name}</key><string>{glyph.name}.glif</string>")
+  save_plist("{folder}/glyphs/contents.plist", files.join(""))
+  for glyph in glyphs {
+    values = glyph.chars.map(char => "<unicode hex='{Int(char).hex(4)}'/>").join("")
+    io.save("{folder}/glyphs/{glyph.name}.glif", "<glyph>{values}</glyph>")
+  }
+}
+
+fn glyph_of(name: Str, chars: Str) -> Glyph { Glyph { name, chars: chars.char_list() } }
+
+fn load_fonts(names: [Str]) -> App {
+  var folders = List<Path>()
+  for name in names { folders.push("fonts/{name}.ufo") }
+  App.new(ufo.load(folders))
+}
+
+test "a word warns if weights give one of its characters to different letters"
+    with Fs, Disk, FileInfo, FileControl = FakeDisk.new() {
+  write_font("Light", [glyph_of("T", "T"), glyph_of("Ya-cy", "Я")], -40)
+  write_font("Bold", [glyph_of("T", "T"), glyph_of("uni042F", "Я")], 20)
+  state = load_fonts(["Light", "Bold"])
+  rows = rows_after("wTЯTЯ", state)
+  expect rows[1..4] == ["Word: TЯTЯ 3 pairs", "Weights differ on the letter for ‘Я’", ""]
+  expect rows[5] == "T Ya-cy -40* · T Ya-cy"
+  expect rows_after("wTЯ§", state)[2..4]
+    == ["This family has no letter for ‘§’", "Weights differ on the letter for ‘Я’"]
+  expect not shows(rows_after("wTЯ\r1", state), "Weights differ")
+
+  write_font("Bold", [glyph_of("T", "T"), glyph_of("uni042F", "")], 20)
+  expect not shows(rows_after("wTЯTЯ", load_fonts(["Light", "Bold"])), "Weights differ")
+}
+
+test "a word doesn't warn of a weight that gives the character to the chosen letter as well"
+    with Fs, Disk, FileInfo, FileControl = FakeDisk.new() {
+  of_a = each("", "a")
+  write_font("Light", [glyph_of("T", "T"), glyph_of("a.alt", ""), glyph_of("a", "a")], -40)
+  write_font("Bold", [glyph_of("T", "T"), glyph_of("a.alt", "a"), glyph_of("a", of_a)], -40)
+  rows = rows_after("wTa", load_fonts(["Light", "Bold"]))
+  expect rows[2] == if of_a.is_empty() { "Weights differ on the letter for ‘a’" } else { "" }
 }
 
 test "? explains the marks, and Esc closes that without going back" {
