@@ -252,6 +252,37 @@ test "a word doesn't warn of a weight that gives the character to the chosen let
   expect rows[2] == if of_a.is_empty() { "Weights differ on the letter for ‘a’" } else { "" }
 }
 
+test "a word warns of just the characters for which some weight couldn't set the letter shown" (
+  choices: [[u8; 3]; 3],
+  keys: List<u8>,
+) with Fs, Disk, FileInfo, FileControl = FakeDisk.new() {
+  (names, values) = (["A", "B", "C"], ["", "a", "b", "Я", "ba", "aЯ"])
+  drawn = choices.map(row => {
+    List.filled_by(3, at => glyph_of(["a", "b", "a.alt"][at], values[row[at] % values.size]))
+  })
+
+  for at, glyphs in drawn { write_font(names[at], glyphs, -40) }
+  state = load_fonts(names)
+  word = keys.first_items(6).map(key => ["Я", "b", "a", "§", "T"][key % 5]).join("") + "abЯ"
+  var expected = List<Text>()
+  for char in word.chars {
+    id = words.pairs(state.family.value, "T{char}").first() else continue
+    for glyphs in drawn {
+      own = glyphs.filter(glyph => glyph.chars.has(char)).map(glyph => glyph.name)
+      if own.size > 0 and not own.has(state.family.pair(id).second) {
+        expected.push_unique("‘{char}’")
+      }
+    }
+  }
+
+  warnings = rows_after("w{word}", state).filter(row => row.starts_with("Weights differ"))
+  if expected.is_empty() {
+    expect warnings.is_empty()
+  } else {
+    expect warnings == ["Weights differ on the letter for {expected.join(" ")}"]
+  }
+}
+
 test "? explains the marks, and Esc closes that without going back" {
   expect shows(rows_after("?"), "an exception supplies it")
   expect rows_after("\r?{escape}") == rows_after("\r")
