@@ -22,6 +22,8 @@
 11. With no filter, an exception is in the short list exactly when it's redundant in every weight that
     has it, and it's there once.
 12. Kerning that names groups is never loaded without its groups.plist.
+13. A word warns that weights differ exactly when some weight gives one of its characters only to
+    letters other than the chosen one.
 
 ## Other rules
 - A letter and a group beats a group and a letter. An opened pair says when this decided its spacing.
@@ -75,6 +77,8 @@
   that, it's reported, and makes no pairs.
 - A word is read in the order typed, with no ligatures or alternates. A combining accent joins its
   letter, unless the family only has the two apart.
+- The warning that weights differ comes below the one for missing letters, and wraps if it's long. It
+  lists each character once, in the order typed, and after its accents have been joined to it.
 - An amount that's too long for its column loses decimal places, and ends in `…`. If even its whole
   part doesn't fit, it's shown as `####`. An opened pair has it in full.
 - Letters' and rules' names are cut to fit a list, so two long ones can look alike until opened.

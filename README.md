@@ -53,6 +53,10 @@ In a list, `@T` is a group, `*` marks a spacing that an exception supplies, and 
 Any one redundant exception can be removed. To remove several, keep those marked `!`, and begin with
 those marked `^`.
 
+A word uses the first letter that has each character's Unicode value. If some weight gives that value
+only to other letters, it wouldn't set the pairs that are shown, so the word says "Weights differ on the
+letter for ‘Я’".
+
 ## The short list
 Redundant's full list has a row for each weight in which an exception changes nothing, though another
 weight may need it. The short list has one row for each exception that's redundant in every weight that
@@ -131,6 +135,10 @@ Causes:
 - Causes go by swing, then by number of pairs, then by first pair. A cause's pairs go by name.
 - A cause's strip, its reason, and its tightest and loosest weights, with their spacings and rules, are
   true of every one of its pairs.
+
+Of the characters that a word is read as, it warns of exactly those that some weight gives only to letters
+other than the chosen one, each once. Reading the word and each weight's Unicode values, choosing the
+letters and the warning's order are only tested.
 
 A filter never brings anything into Flips, Redundant or Causes that doesn't belong there, and never
 changes a cause.

@@ -29,13 +29,15 @@ pub fn PairId.pair(self, letters: [Text]) -> Pair {
 }
 
 // A letter that a weight has drawn, and the characters that it stands for there.
-pub data Glyph { name: Text, chars: List<Char> = [] }
+pub data Glyph { name: Text, chars: List<Char> = [], weight_index: Size = 0 }
 
 // The lists of letters and pairs are sorted by name.
 pub type Family {
   pub readonly weights: List<Weight>,
   pub readonly letters: List<Text>,
   pub readonly letter_by_char: Map<Char, Text>,
+  // The characters that some weight gives only to letters other than `letter_by_char`'s.
+  pub readonly disputed: Set<Char>,
   // The letters that have a Unicode value in some weight, even one that an earlier letter has too.
   pub readonly encoded: Set<Text>,
   // The pairs that have a rule in some weight.
@@ -93,8 +95,20 @@ pub fn flips(weights: [Weight], pair: Pair) -> Bool {
     and weights.any(weight => weight.spacing(pair) < 0.0)
 }
 
+// True if some weight gives the character to a letter, but doesn't give it to the chosen one.
+spec fn is_disputed(drawn: [Glyph], char: Char, chosen: Text?) -> Bool {
+  any glyph in drawn {
+    glyph.chars.has(char) and every other in drawn {
+      if other.weight_index == glyph.weight_index and other.chars.has(char) { other.name != chosen }
+    }
+  }
+}
+
 pub fn Family.new(take weights: List<Weight>, drawn: [Glyph] = []) -> Family {
   claim identical(result.weights, old weights)
+  claim every char: Char {
+    result.disputed.has(char) == is_disputed(drawn, char, result.letter_by_char.get(char))
+  }
 
   var letter_by_char = Map<Char, Text>()
   for glyph in drawn {
@@ -103,10 +117,28 @@ pub fn Family.new(take weights: List<Weight>, drawn: [Glyph] = []) -> Family {
     }
   }
 
+  disputed = find_disputed(drawn, letter_by_char)
   encoded = Set.of(drawn.filter(glyph => glyph.chars.size > 0).map(glyph => glyph.name))
   letters = list_letters(weights, drawn)
   (kerned, flipping) = list_pairs(weights, letters)
-  Family { weights, letters, letter_by_char, encoded, kerned, flipping }
+  Family { weights, letters, letter_by_char, disputed, encoded, kerned, flipping }
+}
+
+fn find_disputed(drawn: [Glyph], letter_by_char: Map<Char, Text>) -> Set<Char> {
+  claim every char: Char {
+    result.has(char) == is_disputed(drawn, char, letter_by_char.get(char))
+  }
+
+  // A weight agrees on a character if it gives it to the chosen letter, whatever others have it
+  // too.
+  agreed = Set.of(drawn.flat_map(glyph => {
+    chosen_for = glyph.chars.filter(char => letter_by_char.get(char) == glyph.name)
+    chosen_for.map(char => (glyph.weight_index, char))
+  }))
+
+  Set.of(
+    drawn.flat_map(glyph => glyph.chars.filter(char => not agreed.has((glyph.weight_index, char))))
+  )
 }
 
 // The family's letters are `drawn`, along with any others that a group or a rule names.

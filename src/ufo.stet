@@ -37,7 +37,7 @@ pub fn load(sources: [Path]) -> Family {
   names = titles(fonts)
   for at, font in fonts {
     weights.push(read_weight(font.folder, names[at]))
-    add_glyphs(edit drawn, "{font.folder}/glyphs")
+    add_glyphs(edit drawn, at, "{font.folder}/glyphs")
   }
 
   Family.new(weights, drawn)
@@ -209,7 +209,7 @@ fn read_plist(path: Path, handle: fn(Element) fails xml_tree.Invalid) {
 }
 
 // Each glyph has a file of its own, which contents.plist names.
-fn add_glyphs(edit drawn: List<Glyph>, folder: Path) {
+fn add_glyphs(edit drawn: List<Glyph>, weight_index: Size, folder: Path) {
   if not io.exists(folder) { return }
   check_link(folder)
 
@@ -224,7 +224,7 @@ fn add_glyphs(edit drawn: List<Glyph>, folder: Path) {
   })
 
   for name, file in files {
-    read_xml(file, root => drawn.push(Glyph { name, chars: chars_of(root) }))
+    read_xml(file, root => drawn.push(Glyph { name, chars: chars_of(root), weight_index }))
   }
 }
 

@@ -68,7 +68,7 @@ fn lists(edit state: App, width: Size) {
     ui.label(row_count(state), style: muted)
   })
 
-  if state.tab is :word { missing_letters(state) }
+  if state.tab is :word { word_warnings(state) }
   if state.tab is :redundant and not state.is_typing { switch_key(edit state) }
   ui.separator()
   state.selected = match state.rows.value {
@@ -88,12 +88,20 @@ fn switch_key(edit state: App) {
   if ui.is_pressed(:char('a'), help: other) { state.switch_redundant_list() }
 }
 
-fn missing_letters(state: App) {
-  missing = words.missing_chars(state.family.value, state.word).map(char => "‘{char}’")
+fn word_warnings(state: App) {
+  missing = words.missing_chars(state.family.value, state.word)
   if not missing.is_empty() {
-    ui.label("This family has no letter for {missing.join(" ")}", style: warning)
+    ui.label("This family has no letter for {quoted(missing)}", style: warning)
+  }
+
+  // This one wraps, since nothing else shows which of the pairs can't be trusted.
+  disputed = words.disputed_chars(state.family.value, state.word)
+  if not disputed.is_empty() {
+    ui.text("Weights differ on the letter for {quoted(disputed)}", style: warning)
   }
 }
+
+fn quoted(chars: [Char]) -> Text { chars.map(char => "‘{char}’").join(" ") }
 
 fn row_count(state: App) -> Text {
   match state.rows.value {

@@ -283,6 +283,33 @@ test "a word warns of just the characters for which some weight couldn't set the
   }
 }
 
+// Light and Bold give each of these characters to different letters.
+fn differing_on(chars: Str) -> App {
+  var drawn = List<Glyph>()
+  for weight_index in 0..2 {
+    for char in chars.chars {
+      drawn.push(Glyph { name: "{char}.{weight_index}", chars: [char], weight_index })
+    }
+  }
+
+  App.new(Family.new(fixtures.ungrouped("", ""), drawn))
+}
+
+test "a warning that's too long for a line still lists every character" {
+  word = "абвгдежзиклмнопрстуф"
+  rows = rows_after("w{word}", differing_on(word))
+  expect rows[2..5] == [
+    "Weights differ on the letter for ‘а’ ‘б’ ‘в’ ‘г’ ‘д’ ‘е’ ‘ж’ ‘з’ ‘и’ ‘к’ ‘л’ ‘м’",
+    "‘н’ ‘о’ ‘п’ ‘р’ ‘с’ ‘т’ ‘у’ ‘ф’",
+    "",
+  ]
+  expect rows[6] == "а.0 б.0 · · no rule ┃" and rows.last() == "enter done escape clear"
+}
+
+test "a word warns of a letter whose accent was typed apart, even if it makes no pair" {
+  expect rows_after("wa\u{308}", differing_on("aä"))[2] == "Weights differ on the letter for ‘ä’"
+}
+
 test "? explains the marks, and Esc closes that without going back" {
   expect shows(rows_after("?"), "an exception supplies it")
   expect rows_after("\r?{escape}") == rows_after("\r")

@@ -18,6 +18,17 @@ pub fn missing_chars(within: Family, word: Str) -> List<Char> {
   Set.of(chars_of(within, word).filter(char => letter_for(within, char) is none)).keys()
 }
 
+// Returns the characters for which some weight would set another letter than `pairs` has.
+pub fn disputed_chars(within: Family, word: Str) -> List<Char> {
+  claim every char: Char {
+    result.has(char) == (chars_of(within, word).has(char) and within.disputed.has(char))
+  }
+
+  claim result.all_distinct(char => char)
+
+  Set.of(chars_of(within, word).filter(char => within.disputed.has(char))).keys()
+}
+
 fn chars_of(within: Family, word: Str) -> List<Char> {
   var chars = List<Char>()
   for cluster in unicode.graphemes(word) { chars.append(join_accents(within, cluster)) }
