@@ -202,6 +202,17 @@ test "a word lists its pairs, kerned or not, whatever the filter is" {
   expect rows_after("wTe1").has("This family has no letter for ‘1’")
 }
 
+test "a word finds signs and accented letters by name, in a family that draws none" {
+  weight = weight_of(
+    "T dollar -15, T Euro -20, T sterling -10, T degree 10, T dcroat -40, "
+      + "T scommaaccent -30, T gcommaaccent -35"
+  )
+  rows = rows_after("wT$T€T£T°TđTșTģ", app_of([weight]))
+  expect rows[1..3] == ["Word: T$T€T£T°TđTșTģ 13 pairs", ""]
+  expect table_of(rows).filter(row => row.starts_with("T ")).map(row => row.words().list()[2])
+    == ["-15*", "-20*", "-10*", "+10*", "-40*", "-30*", "-35*"]
+}
+
 fn save_plist(file: Path, entries: Str) { io.save(file, "<plist><dict>{entries}</dict></plist>") }
 
 // Writes a weight that draws these glyphs, and has one rule, for T and the last of them.
