@@ -18,6 +18,53 @@ test "letters are found by their usual names" {
   expect spelled(letters, "Ta\u{308}") == "T adieresis"
 }
 
+fn signs_and_comma_accents() -> List<(Text, Text)> {
+  var all: List<(Text, Text)> = [
+    (",", "comma"),
+    ("€", "Euro"),
+    ("£", "sterling"),
+    ("¢", "cent"),
+    ("¥", "yen"),
+    ("°", "degree"),
+    ("©", "copyright"),
+    ("®", "registered"),
+    ("™", "trademark"),
+    ("\u{111}", "dcroat"),
+    ("\u{110}", "Dcroat"),
+  ]
+
+  // Unicode calls the comma under most of these a cedilla.
+  for base in "gklnrstGKLNRST".chars {
+    mark = if base is 's' | 't' | 'S' | 'T' { '\u{326}' } else { '\u{327}' }
+    all.push((unicode.nfc("{base}{mark}"), "{base}commaaccent"))
+  }
+
+  all
+}
+
+test "a usual name ranks below a Unicode value and the character itself, and above a uni name" {
+  for (typed, usual) in signs_and_comma_accents() {
+    char = typed.char_list()[0]
+    ranked = [
+      Glyph { name: "other", chars: [char] },
+      Glyph { name: typed },
+      Glyph { name: usual },
+      Glyph { name: "uni{Int(char).hex(4).upper_ascii()}" },
+    ]
+
+    for at, best in ranked {
+      expect spelled(Family.new([], ranked[at..]), typed + typed) == "{best.name} {best.name}"
+    }
+
+    expect missing_chars(Family.new([], [Glyph { name: usual, chars: ['x'] }]), typed) == [char]
+  }
+}
+
+test "a comma accent can still be called a cedilla, but a cedilla isn't taken for a comma" {
+  expect spelled(named("gcedilla kcedilla kcommaaccent"), "ģķ") == "gcedilla kcommaaccent"
+  expect missing_chars(named("scommaaccent tcommaaccent"), "şţ") == ['ş', 'ţ']
+}
+
 test "the font's Unicode values beat its names" {
   letters = Family.new(
     [],
