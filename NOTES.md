@@ -73,8 +73,9 @@
 - The family's letters are all that any weight draws, groups or kerns. A weight's rules apply to a
   letter whether or not that weight draws it.
 - A typed character is the first letter that has its Unicode value, in any weight. Failing that,
-  it's a letter that has no value and the usual name, such as comma, adieresis or uni042F. Failing
-  that, it's reported, and makes no pairs.
+  it's a letter that has no value and a usual name: first the character itself, then one such as comma,
+  Euro, dcroat or gcommaaccent, then one such as adieresis or gcedilla, and then one such as uni042F.
+  Failing that, it's reported, and makes no pairs.
 - A word is read in the order typed, with no ligatures or alternates. A combining accent joins its
   letter, unless the family only has the two apart.
 - The warning that weights differ comes below the one for missing letters, and wraps if it's long. It

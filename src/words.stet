@@ -133,7 +133,13 @@ table standard_name(char: Char) -> Str? {
   '}'  => "braceright"
   '~'  => "asciitilde"
   '¡'  => "exclamdown"
+  '¢'  => "cent"
+  '£'  => "sterling"
+  '¥'  => "yen"
+  '©'  => "copyright"
   '«'  => "guillemotleft"
+  '®'  => "registered"
+  '°'  => "degree"
   '»'  => "guillemotright"
   '¿'  => "questiondown"
   'Æ'  => "AE"
@@ -145,11 +151,27 @@ table standard_name(char: Char) -> Str? {
   'ð'  => "eth"
   'ø'  => "oslash"
   'þ'  => "thorn"
+  'Đ'  => "Dcroat"
+  'đ'  => "dcroat"
+  'Ģ'  => "Gcommaaccent"
+  'ģ'  => "gcommaaccent"
   'ı'  => "dotlessi"
+  'Ķ'  => "Kcommaaccent"
+  'ķ'  => "kcommaaccent"
+  'Ļ'  => "Lcommaaccent"
+  'ļ'  => "lcommaaccent"
   'Ł'  => "Lslash"
   'ł'  => "lslash"
+  'Ņ'  => "Ncommaaccent"
+  'ņ'  => "ncommaaccent"
   'Œ'  => "OE"
   'œ'  => "oe"
+  'Ŗ'  => "Rcommaaccent"
+  'ŗ'  => "rcommaaccent"
+  'Ș'  => "Scommaaccent"
+  'ș'  => "scommaaccent"
+  'Ț'  => "Tcommaaccent"
+  'ț'  => "tcommaaccent"
   '–'  => "endash"
   '—'  => "emdash"
   '‘'  => "quoteleft"
@@ -161,5 +183,7 @@ table standard_name(char: Char) -> Str? {
   '…'  => "ellipsis"
   '‹'  => "guilsinglleft"
   '›'  => "guilsinglright"
+  '€'  => "Euro"
+  '™'  => "trademark"
   else => none
 }
