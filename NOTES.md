@@ -82,7 +82,6 @@
   lists each character once, in the order typed, and after its accents have been joined to it.
 - An amount that's too long for its column loses decimal places, and ends in `…`. If even its whole
   part doesn't fit, it's shown as `####`. An opened pair has it in full.
-- Letters' and rules' names are cut to fit a list, so two long ones can look alike until opened.
 - The filter is case-sensitive, and applies to every list but the word's. An exception matches by its
   letters, its group's letters, or its group's name with the @.
 - A weight's redundant exceptions are listed by name, and tried for removal from the weakest to the

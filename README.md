@@ -101,6 +101,14 @@ Enter lists a cause's pairs, in the weight that most likely needs mending: the t
 weights tighten than loosen, and otherwise the loosest. The filter keeps a whole cause if one of its
 pairs matches, or one of its winning rules does by its own names, as in `@T @o`.
 
+## Limits
+- Other archives, such as `.tar.gz`, and UFOs in deeper folders aren't noticed.
+- Kerning in features.fea isn't read, and a UFO with no kerning.plist has no rules.
+- An undefined group covers no pair, so restore a lost one before deleting exceptions.
+- Fonts are read once, so restart after saving.
+- Weights' letters are matched by name. Without Unicode values, a word finds only common names.
+- Long names may be cut, even in an opened pair, until the window is widened.
+
 ## What's proved
 These hold for any groups and rules. They're about the weights that were loaded, as their files were
 when the program started, and they stop short of drawing the screen. They don't rule out a crash or

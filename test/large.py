@@ -32,18 +32,22 @@ def write_weight(weight):
     # Each letter has a redundant exception and a needed one.
     kerning |= {letter: {"public.kern2.3": -20, members(6)[0]: 0} for letter in LETTERS}
 
+    # The weights agree on the letter for a, and differ on that for b.
+    drawn = {"a": LETTERS[0], "b": LETTERS[weight + 1]}
+
     folder = f"family/W{weight}.ufo"
     os.makedirs(f"{folder}/glyphs")
     for name, value in [
         ("metainfo", {"formatVersion": 3}),
         ("groups", groups),
         ("kerning", kerning),
-        ("glyphs/contents", {LETTERS[0]: "a.glif"}),
+        ("glyphs/contents", {name: f"{char}.glif" for char, name in drawn.items()}),
     ]:
         with open(f"{folder}/{name}.plist", "wb") as file:
             plistlib.dump(value, file)
-    with open(f"{folder}/glyphs/a.glif", "w") as file:
-        file.write(f'<glyph name="{LETTERS[0]}" format="2"><unicode hex="0061"/></glyph>')
+    for char, name in drawn.items():
+        with open(f"{folder}/glyphs/{char}.glif", "w") as file:
+            file.write(f'<glyph name="{name}" format="2"><unicode hex="{ord(char):04X}"/></glyph>')
 
 
 def expect(keys, text):
@@ -81,6 +85,7 @@ try:
     expect("1", "10,000 pairs")
     expect("\r", "@299 @0 governs 99 other pairs")
     expect("w" + "a" * 200, "199 pairs")
+    expect("b", "Weights differ on the letter for")
 finally:
     program.kill()
     program.wait()
