@@ -129,8 +129,7 @@ fn find_disputed(drawn: [Glyph], letter_by_char: Map<Char, Text>) -> Set<Char> {
     result.has(char) == is_disputed(drawn, char, letter_by_char.get(char))
   }
 
-  // A weight agrees on a character if it gives it to the chosen letter, whatever others have it
-  // too.
+  // A weight agrees on a character if it gives it to the chosen letter, even among others.
   agreed = Set.of(drawn.flat_map(glyph => {
     chosen_for = glyph.chars.filter(char => letter_by_char.get(char) == glyph.name)
     chosen_for.map(char => (glyph.weight_index, char))
