@@ -1,10 +1,5 @@
 # Notes
 
-## Open questions
-- Is a link that isn't called `.ufo` a weight, if it leads to a UFO inside my folder? The ticket skips
-  "other links and folders that can't be looked into". This one can be looked into, and would load if it
-  were called `.ufo`, so by rule 7 it's a weight.
-
 ## What must always hold
 1. The spacing that I see comes from the most specific rule: two letters, then a letter and a group,
    then two groups.
@@ -33,6 +28,7 @@
 - Redundancy is judged by weight, so the full list can have an exception for Light while Bold needs it.
 - A letter that no weight draws still counts. So a deleted letter that's left in a group has pairs,
   and can keep an exception from being called redundant.
+- A link to a UFO inside my folder is a weight, whatever the link's ending.
 - In a folder, whatever is called `.ufo` has to be a sound UFO, or it's refused. A folder or a link
   with another name is skipped if it can't be looked into. For a link that leads out, a line of the
   runtime's advice is printed all the same.
