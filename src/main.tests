@@ -3,30 +3,25 @@ import file_details
 import sockets { FakeSignals }
 import system { FakeDisk, FakeEnv, FakeLog, FakeStdin, FakeStdout }
 import unix { FakeTerminal }
-
-fn disk_with_font() -> FakeDisk {
-  var disk = FakeDisk.new()
-  for (name, entry) in [
-    ("metainfo", "<key>formatVersion</key><integer>3</integer>"),
-    ("kerning", "<key>Thorn</key><dict><key>o</key><integer>-80</integer></dict>"),
-  ] {
-    disk.files["A.ufo/{name}.plist"] = "<plist><dict>{entry}</dict></plist>".into_bytes()
-  }
-
-  disk
+import ./fixtures { weight_of }
+import ./ufo_writer {
+  glyph_entry, group_entry, rule_entry, write_file, write_plist, write_ufo, write_weight,
 }
 
 with Env = FakeEnv { vars: Map(), arguments: ["A.ufo"] },
-  Fs, Disk, FileInfo, FileControl = disk_with_font(),
+  Fs, Disk, FileInfo, FileControl = FakeDisk.new(),
   Log = FakeLog.new(),
   Signals = FakeSignals.new(),
   Stdin = FakeStdin { input: [], stays_open: true },
   Stdout, Console = FakeStdout.new(),
   Terminal = FakeTerminal.new()
 
+fn write_small_font(folder: Str = "A.ufo") { write_weight(folder, weight_of("Thorn o -80")) }
+
 test "q quits, and the terminal is put back" {
   // If the q were lost, the program would rightly keep running.
   run_as_written()
+  write_small_font()
   Stdin.after(2s, "q")
   expect main() == 0 and Terminal.mode is :normal
   expect Stdout.out.contains("Thorn")
@@ -34,24 +29,28 @@ test "q quits, and the terminal is put back" {
 
 test "Ctrl-C isn't a success" {
   run_as_written()
+  write_small_font()
   Stdin.after(1s, "\x03")
   expect main() == 130
 }
 
 test "the terminal is put back after SIGTERM" {
   run_as_written()  // If the signal were lost, the program would rightly keep running.
+  write_small_font()
   Signals.after(1s, :term)
   _ = main()
   expect Terminal.mode is :normal and Signals.exit_signal == :term
 }
 
 test "it says so if there's no terminal" {
+  write_small_font()
   Terminal.attached = false
   expect main() == 1 and Log.lines.any(line => line.contains("can't use the terminal"))
 }
 
 test "a damaged font is reported with its line, and nothing is drawn" {
-  Fs.files["A.ufo/kerning.plist"] = copy "<plist>\n<dict>".bytes
+  write_small_font()
+  write_file("A.ufo/kerning.plist", "<plist>\n<dict>")
   expect main() == 1 and Stdout.out.is_empty()
   expect Log.lines == ["kerning: A.ufo/kerning.plist:2: <dict> is never closed"]
 }
@@ -65,8 +64,8 @@ test "a font has to be named, and has to exist" {
 
 test "a zipped weight is refused, beside another, alone in its folder or named" {
   name = each("Bold.ufoz", "Bold.UFOZ", "Bold.ufo.zip", "Bold.zip", "Bold.ZIP", "Archive.zip")
-  Fs.files["fonts/{name}"] = copy "PK".bytes
-  if each(true, false) { io.rename("A.ufo", "fonts/Light.ufo") }
+  write_file("fonts/{name}", "PK")
+  if each(true, false) { write_small_font("fonts/Light.ufo") }
   Env.arguments = [each("fonts", "fonts/{name}")]
   Terminal.attached = false
   expect main() == 1
@@ -77,25 +76,19 @@ test "a zipped weight is refused, beside another, alone in its folder or named" 
 test "kerning that names groups is refused without its groups.plist" {
   Terminal.attached = false
   Env.arguments = ["Light.ufo"]
-  io.rename("A.ufo", "Light.ufo")
-  Fs.files["Light.ufo/kerning.plist"] = concat([
-    "<plist><dict>",
-    "<key>public.kern1.T</key><dict><key>public.kern2.o</key><real>-40</real></dict>",
-    "<key>T</key><dict><key>public.kern2.o</key><real>-70</real><key>o</key><real>0</real></dict>",
-    "</dict></plist>",
-  ])
+  write_weight("Light.ufo", weight_of("@T @o -40, T @o -70, T o 0"))
+  _ = Fs.files.swap_remove("Light.ufo/groups.plist")
   expect main() == 1
   expect Log.lines == ["kerning: Light.ufo/groups.plist: is missing, but the kerning names groups"]
 
   // @o is left undefined.
-  Fs.files["Light.ufo/groups.plist"] = copy "<plist><dict><key>public.kern1.T</key><array><string>T</string></array></dict></plist>".bytes
+  write_plist("Light.ufo/groups.plist", group_entry("public.kern1.T", "T"))
   expect main() == 1 and Log.lines[1].contains("can't use the terminal")
 }
 
 test "a file that's shared by a link is refused as a link" {
-  Fs.files["fonts/Light.ufo/metainfo.plist"] = Fs.files["A.ufo/metainfo.plist"]
-  Fs.files["fonts/Light.ufo/groups.plist"] = copy "<plist><dict/></plist>".bytes
-  io.rename("A.ufo", "fonts/Bold.ufo")
+  for name in ["Light", "Bold"] { write_ufo("fonts/{name}.ufo") }
+  write_plist("fonts/Light.ufo/groups.plist", "")
   file_details.make_symlink("../Light.ufo/groups.plist", "fonts/Bold.ufo/groups.plist")
   Env.arguments = ["fonts"]
   expect main() == 1
@@ -134,17 +127,19 @@ const full_glyph = """
   </glyph>
   """
 
+// Writes every kind of file, with the header, spacing and other keys that an editor would add.
 fn write_full_font() {
+  write_ufo("A.ufo")
   for (name, entries) in [
     ("fontinfo", full_info),
     ("groups", "<key>public.kern1.T</key>\r\n<array>\r\n\t<string>Te-cy</string></array>"),
-    ("kerning", "<key>public.kern1.T</key><dict><key>o</key><real>-72.5</real></dict>"),
-    ("glyphs/contents", "<key>Te-cy</key><string>T_e-cy.glif</string>"),
+    ("kerning", rule_entry("public.kern1.T", "o", "-72.5")),
+    ("glyphs/contents", glyph_entry("Te-cy", "T_e-cy.glif")),
   ] {
-    Fs.files["A.ufo/{name}.plist"] = "{plist_header}\n<dict>{entries}</dict></plist>\n".into_bytes()
+    write_file("A.ufo/{name}.plist", "{plist_header}\n<dict>{entries}</dict></plist>\n")
   }
 
-  Fs.files["A.ufo/glyphs/T_e-cy.glif"] = copy full_glyph.bytes
+  write_file("A.ufo/glyphs/T_e-cy.glif", full_glyph)
 }
 
 // A thorough run also tries this with each file damaged.

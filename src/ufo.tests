@@ -1,114 +1,21 @@
 import file_details
-import random { Rng }
 import system { FakeDisk }
 import ./causes
 import ./fixtures { pair_of, rule_of, weight_of, wide_weights }
 import ./redundancy
+import ./ufo_writer {
+  glyph_entry, group_entry, info_entries, rule_entry, write_file, write_glyphs,
+  write_light_and_bold, write_plist, write_ufo, write_weight,
+}
 import ./words
 
 with Fs, Disk, FileInfo, FileControl = FakeDisk.new()
-
-fn write_plist(path: Str, entries: Str) {
-  Fs.files[path] = "<plist>\n<dict>{entries}</dict></plist>".into_bytes()
-}
-
-fn write_ufo(folder: Str, info: Str = "") {
-  write_plist("{folder}/metainfo.plist", "<key>formatVersion</key><integer>3</integer>")
-  if not info.is_empty() { write_plist("{folder}/fontinfo.plist", info) }
-}
-
-fn info(style: Str, class: Int) -> Text {
-  "<key>styleName</key><string>{style}</string>"
-    + "<key>openTypeOS2WeightClass</key><integer>{class}</integer>"
-}
-
-fn group_entry(name: Str, letter: Str) -> Text {
-  "<key>{name}</key><array><string>{letter}</string></array>"
-}
-
-fn rule_entry(first: Str, second: Str, amount: Str) -> Text {
-  "<key>{first}</key><dict><key>{second}</key><real>{amount}</real></dict>"
-}
-
-fn escaped(name: Str) -> Text {
-  var text = name.replace("&", "&amp;")
-  for (char, entity) in [("<", "lt"), (">", "gt"), ("'", "apos"), ("\"", "quot"), ("é", "#xE9")] {
-    text = text.replace(char, "&{entity};")
-  }
-
-  text
-}
-
-// Returns the inside of a <dict>, in any order.
-fn dict_entries(edit rng: Rng, values: Map<Text, Text>) -> Text {
-  var entries = values.map((key, value) => "\n\t<key>{escaped(key)}</key>\n\t{value}")
-  rng.shuffle(edit entries)
-  entries.join("")
-}
-
-// `number` is 1 for the first side of a pair, and 2 for the second.
-fn ufo_name(side: Side, number: Int) -> Text {
-  match side {
-    :letter(name) => name
-    :group(name) => "public.kern{number}.{name}"
-  }
-}
-
-fn groups_entries(edit rng: Rng, weight: Weight) -> Text {
-  // This group has nothing to do with kerning.
-  var members = Map<Text, Text>()
-  members["T"] = "<string>T</string><string>V</string>"
-  for at, within in [weight.first_groups, weight.second_groups] {
-    for letter, group in within.group_of {
-      members.get_or_insert(ufo_name(:group(group), at + 1), "")
-        .add("<string>{escaped(letter)}</string>")
-    }
-  }
-
-  dict_entries(
-    edit rng,
-    Map.of_pairs(members.map((key, items) => (copy key, "<array>{items}</array>"))),
-  )
-}
-
-fn kerning_entries(edit rng: Rng, weight: Weight) -> Text {
-  var cells = Map<Text, Map<Text, Text>>()
-  for rule, amount in weight.rules {
-    tag = if amount == amount.round() and rng.chance(0.5) { "integer" } else { "real" }
-    edit row = cells.get_or_insert(ufo_name(rule.first, 1), Map())
-    row[ufo_name(rule.second, 2)] = "<{tag}>{amount}</{tag}>"
-  }
-
-  var rows = Map<Text, Text>()
-  for first, row in cells { rows[first] = "<dict>{dict_entries(edit rng, row)}</dict>" }
-  dict_entries(edit rng, rows)
-}
-
-// A file that would be empty may be left out, unless a rule needs it.
-fn write_weight(edit rng: Rng, folder: Str, weight: Weight, class: Int = 400) {
-  write_ufo(folder, info(weight.name, class))
-  has_groups = weight.first_groups.group_of.size + weight.second_groups.group_of.size > 0
-  if has_groups or weight.rules.any((rule, _) => rule.names_group()) or rng.chance(0.5) {
-    write_plist("{folder}/groups.plist", groups_entries(edit rng, weight))
-  }
-
-  if weight.rules.size > 0 or rng.chance(0.5) {
-    write_plist("{folder}/kerning.plist", kerning_entries(edit rng, weight))
-  }
-}
 
 fn weight_names(sources: [Path]) -> List<Text> { load(sources).weights.map(weight => weight.name) }
 
 fn refusal(source: Path) -> Text {
   _ = load([source]) catch Unusable(problem) { return problem.message }
   panic("it was accepted")
-}
-
-// T o flips, and Bold needs its exception, though Light doesn't.
-fn write_light_and_bold(bold_folder: Str = "Bold.ufo") {
-  var rng = random.new(1)
-  write_weight(edit rng, "fonts/Light.ufo", weight_of("@T @o -40, T o -40", "Light"), 300)
-  write_weight(edit rng, "fonts/{bold_folder}", weight_of("@T @o -10, T o 20", "Bold"), 700)
 }
 
 fn expect_light_and_bold() {
@@ -152,21 +59,20 @@ test "a fraction in an <integer> is read as written" {
 }
 
 test "each weight's groups and rules come back as they were written" (seed: u32) {
-  var rng = random.new(seed)
   var weights = wide_weights(seed)
 
   // @T may be in a group, or be a group's name, but a rule can't name it as a letter.
   for at, edit weight in weights {
     refused = weight.rules.keys().filter(rule => [rule.first, rule.second].has(:letter("@T")))
     if refused.is_empty() { continue }
-    write_weight(edit rng, "refused/{at}.ufo", weight)
+    write_weight("refused/{at}.ufo", weight, seed: seed)
     expect refusal("refused/{at}.ufo").contains(": @T looks like a group")
     weight.rules.retain((rule, _) => not refused.has(rule))
   }
 
   // The folders' names are in the opposite order to the weights.
   for at, weight in weights {
-    write_weight(edit rng, "fonts/{9 - at}.ufo", weight, 100 * (at + 1))
+    write_weight("fonts/{9 - at}.ufo", weight, 100 * (at + 1), seed +% u32(at))
   }
 
   loaded = load(["fonts"]).weights
@@ -181,11 +87,11 @@ test "each weight's groups and rules come back as they were written" (seed: u32)
 test "a lost groups.plist is refused if a rule names a group, and else changes no spacing" (
   small: fixtures.SmallWeight,
 ) {
-  var rng = random.new(1)
   weight = small.build()
   for name in ["A", "B"] {
-    write_weight(edit rng, "fonts/{name}.ufo", weight)
-    write_plist("fonts/{name}.ufo/groups.plist", groups_entries(edit rng, weight))
+    // This is replaced if the weight has groups.
+    write_plist("fonts/{name}.ufo/groups.plist", "")
+    write_weight("fonts/{name}.ufo", weight)
   }
 
   lost = "fonts/{each("A", "B")}.ufo/groups.plist"
@@ -200,24 +106,24 @@ test "a lost groups.plist is refused if a rule names a group, and else changes n
 }
 
 test "a folder's weights go from light to bold, and those that are named keep their order" {
-  write_ufo("fonts/B.ufo", info("Bold", 700))
-  write_ufo("fonts/L.ufo", info("Light", 300))
+  write_ufo("fonts/B.ufo", info_entries("Bold", 700))
+  write_ufo("fonts/L.ufo", info_entries("Light", 300))
   write_ufo("fonts/Text.ufo")
-  Fs.files["fonts/._B.ufo"] = []
+  write_file("fonts/._B.ufo", "")
   expect weight_names(["fonts"]) == ["Light", "Text", "Bold"]
   expect weight_names(["fonts/B.ufo", "fonts/Text.ufo/"]) == ["Bold", "Text"]
 }
 
 test "a zipped weight doesn't stop me from naming the others" {
   write_ufo("fonts/Light.ufo")
-  Fs.files["fonts/{each("Bold.ufoz", "Bold.ufo.zip")}"] = []
+  write_file("fonts/{each("Bold.ufoz", "Bold.ufo.zip")}", "")
   expect weight_names(["fonts/Light.ufo"]) == ["Light"]
 }
 
 test "a zipped backup or a hidden file is skipped, unless I name it" {
   write_light_and_bold()
   for name in ["Bold.ufoz", "._Black.ufoz", "Bold.zip", "Bold.ufo.zip", ".old.zip"] {
-    Fs.files["fonts/{name}"] = []
+    write_file("fonts/{name}", "")
     expect refusal("fonts/{name}").starts_with("fonts/{name}: is zipped")
   }
 
@@ -226,7 +132,7 @@ test "a zipped backup or a hidden file is skipped, unless I name it" {
 
 test "a zip is no backup of a folder that isn't a weight" {
   write_light_and_bold()
-  for name in ["Bold.zip", "proofs.zip"] { Fs.files["fonts/{name}"] = [] }
+  for name in ["Bold.zip", "proofs.zip"] { write_file("fonts/{name}", "") }
   if each(true, false) { io.make_folders("fonts/proofs") }
   expect refusal("fonts").starts_with("fonts/proofs.zip: is zipped")
 }
@@ -234,7 +140,7 @@ test "a zip is no backup of a folder that isn't a weight" {
 test "what I name isn't called zipped if it's missing, a UFO's folder or another kind of file" {
   ending = each("ufoz", "zip")
   expect load(["A.{ending}"]) fails io.Error { reason: :missing, .. }
-  write_ufo("A.{ending}", info("Bold", 700))
+  write_ufo("A.{ending}", info_entries("Bold", 700))
   expect weight_names(["A.{ending}"]) == ["Bold"]
   expect load(["A.{ending}/metainfo.plist"]) fails io.Error { reason: :not_folder, .. }
 }
@@ -244,7 +150,7 @@ test "a UFO is a weight though its name doesn't end in .ufo, and what isn't a UF
   write_light_and_bold(bold)
   expect_light_and_bold()
 
-  for name in ["{bold}.zip", "notes.txt"] { Fs.files["fonts/{name}"] = [] }
+  for name in ["{bold}.zip", "notes.txt"] { write_file("fonts/{name}", "") }
   io.make_folders("fonts/empty")
   io.make_folders("docs")
   file_details.make_symlink("../docs", "fonts/docs")
@@ -254,7 +160,7 @@ test "a UFO is a weight though its name doesn't end in .ufo, and what isn't a UF
 
 test "a UFO 2 is refused, though its name doesn't end in .ufo" {
   write_light_and_bold("Bold.ufo3")
-  write_plist("fonts/Bold.ufo3/metainfo.plist", "<key>formatVersion</key><integer>2</integer>")
+  write_ufo("fonts/Bold.ufo3", version: 2)
   expect refusal("fonts")
     == "fonts/Bold.ufo3/metainfo.plist:2: only UFO 3 can be read, so save the font as that"
 }
@@ -271,15 +177,15 @@ test "however a UFO's name ends, it's loaded in its place, or refused if it's da
 ) {
   ending = each("", ".UFO", ".ufo.bak", ".ufoz", ".ZIP", drawn.first_bytes(20))
   name = "B" + ending.replace("/", "").replace("\0", "")
-  write_ufo("fonts/A.ufo", info("Bold", 700))
-  write_ufo("fonts/C.ufo", info("Light", 300))
+  write_ufo("fonts/A.ufo", info_entries("Bold", 700))
+  write_ufo("fonts/C.ufo", info_entries("Light", 300))
   is_linked = each(false, true)
   stored = if is_linked { "old/B" } else { name[..] }
-  write_ufo("fonts/{stored}", info("Regular", 400))
+  write_ufo("fonts/{stored}", info_entries("Regular", 400))
   if is_linked { file_details.make_symlink("old/B", "fonts/{name}") }
   expect weight_names(["fonts"]) == ["Light", "Regular", "Bold"]
 
-  Fs.files["fonts/{stored}/metainfo.plist"] = []
+  write_file("fonts/{stored}/metainfo.plist", "")
   expect refusal("fonts").ends_with("/metainfo.plist:1: expected <")
 }
 
@@ -287,7 +193,7 @@ test "what has no metainfo.plist, or can't be looked into, is skipped unless it'
   write_light_and_bold()
   name = each("other", "other.ufo")
   match each(0..4) {
-    0 => Fs.files["fonts/{name}"] = []
+    0 => write_file("fonts/{name}", "")
     1 => write_plist("fonts/{name}/kerning.plist", "")
     2 => {
       write_ufo("fonts/{name}")
@@ -348,9 +254,9 @@ test "every weight in a folder is loaded, or else the first that's only there zi
   var weights: List<Text> = ["Light"], only_zipped = List<Text>()
   for at, name in ["Bold", "bold", "Bold.2", "SemiBold"] {
     (unzipped, zipped, kind) = choices[at]
-    if unzipped.path(name, "ufo") is some(path) { write_ufo(path, info(name, 700)) }
+    if unzipped.path(name, "ufo") is some(path) { write_ufo(path, info_entries(name, 700)) }
     if zipped.path(name, kind.ending) is some(path) {
-      Fs.files[path] = []
+      write_file(path, "")
       has_its_folder = if kind.keeps_ufo { unzipped == zipped } else { unzipped.is_visible() }
       if zipped.is_visible() and not has_its_folder { only_zipped.push(path) }
     }
@@ -366,12 +272,15 @@ test "every weight in a folder is loaded, or else the first that's only there zi
 }
 
 test "weights that share a style name are told apart" {
-  for folder in ["old/A.ufo", "new/A.ufo", "new/B.ufo"] { write_ufo(folder, info("Regular", 400)) }
+  for folder in ["old/A.ufo", "new/A.ufo", "new/B.ufo"] {
+    write_ufo(folder, info_entries("Regular", 400))
+  }
+
   expect weight_names(["old", "new"]) == ["old/A.ufo", "new/A.ufo", "B"]
 }
 
 test "a weight that's called by its folder doesn't take another's style name" {
-  write_ufo("fonts/A.ufo", info("Bold", 400))
+  write_ufo("fonts/A.ufo", info_entries("Bold", 400))
   write_ufo("fonts/Bold.ufo")
   expect weight_names(["fonts"]) == ["fonts/A.ufo", "fonts/Bold.ufo"]
 }
@@ -379,7 +288,7 @@ test "a weight that's called by its folder doesn't take another's style name" {
 test "no two fonts get names that look the same, whatever their styles are" {
   folders: List<Path> = ["A.ufo", "B", each("old/A.ufo", "old/C.ufo")]
   for folder in folders {
-    write_ufo(folder.display(), info(each("", "A", "A ", "B", "A.ufo"), 400))
+    write_ufo(folder.display(), info_entries(each("", "A", "A ", "B", "A.ufo"), 400))
   }
 
   expect Set.of(weight_names(folders).map(name => copy name.trim())).size == folders.size
@@ -436,19 +345,19 @@ test "an old-style name is proper after a prefix, and where no rule has it" {
 }
 
 test "what isn't UFO 3 is refused" {
-  write_plist("A.ufo/metainfo.plist", "<key>formatVersion</key><integer>2</integer>")
+  write_ufo("A.ufo", version: 2)
   expect refusal("A.ufo").contains("only UFO 3")
   write_plist("A.ufo/metainfo.plist", "")
   expect refusal("A.ufo") == "A.ufo/metainfo.plist:1: expected a formatVersion"
-  Fs.files["photos/cat.png"] = []
+  write_file("photos/cat.png", "")
   expect refusal("photos") == "photos: has no metainfo.plist, and no .ufo folders"
 }
 
 test "kerning that can't be read isn't taken for no kerning" {
   write_ufo("A.ufo")
-  Fs.files["A.ufo/kerning.plist"] = [0xff]
+  write_file("A.ufo/kerning.plist", [0xff])
   expect load(["A.ufo"]) fails io.Error { reason: :not_utf8, .. }
-  Fs.files["A.ufo/kerning.plist"] = []
+  write_file("A.ufo/kerning.plist", "")
   expect refusal("A.ufo") == "A.ufo/kerning.plist:1: expected <"
 }
 
@@ -492,14 +401,13 @@ test "damage is refused with its file and line" {
 test "a file has to hold one property list" {
   write_ufo("A.ufo")
   source = each("<plist/>", "<plist><dict/><dict/></plist>", "<html><dict/></html>")
-  Fs.files["A.ufo/kerning.plist"] = copy source.bytes
+  write_file("A.ufo/kerning.plist", source)
   expect refusal("A.ufo") == "A.ufo/kerning.plist:1: expected a <plist> with one value"
 }
 
 test "a file that can't be opened stops the load, whichever it is" {
-  var rng = random.new(1)
   for name in ["A", "B"] {
-    write_weight(edit rng, "fonts/{name}.ufo", weight_of("@T @o -8", name))
+    write_weight("fonts/{name}.ufo", weight_of("@T @o -8", name))
   }
 
   expect weight_names(["fonts"]) == ["A", "B"]
@@ -523,22 +431,12 @@ test "a link that stays in its folder isn't blamed for the permissions of what i
 
 test "a glyph's characters come from its own file" {
   write_ufo("A.ufo")
-  write_plist("A.ufo/glyphs/contents.plist", "<key>Te-cy</key><string>T_e-cy.glif</string>")
+  write_plist("A.ufo/glyphs/contents.plist", glyph_entry("Te-cy", "T_e-cy.glif"))
   expect load(["A.ufo"]) fails io.Error { reason: :missing, .. }
 
   glif = `<glyph name="Te-cy"><unicode hex="0422"/><unicode hex="0442"/><outline/></glyph>`
-  Fs.files["A.ufo/glyphs/T_e-cy.glif"] = copy glif.bytes
+  write_file("A.ufo/glyphs/T_e-cy.glif", glif)
   expect load(["A.ufo"]).letter_by_char.keys() == ['\u{422}', '\u{442}']
-}
-
-fn write_glyphs(folder: Str, glyphs: [Glyph]) {
-  write_ufo(folder)
-  entries = glyphs.map(glyph => "<key>{glyph.name}</key><string>{glyph.name}.glif</string>")
-  write_plist("{folder}/glyphs/contents.plist", entries.join(""))
-  for glyph in glyphs {
-    values = glyph.chars.map(char => "<unicode hex='{Int(char).hex(4)}'/>").join("")
-    Fs.files["{folder}/glyphs/{glyph.name}.glif"] = "<glyph>{values}</glyph>".into_bytes()
-  }
 }
 
 // Returns the letter that a designer gets by typing this character.
@@ -589,8 +487,8 @@ test "glyphs that are damaged in any part are refused, and the message says wher
   (contents, glif) = ("A.ufo/glyphs/contents.plist", "A.ufo/glyphs/a.glif")
   match each(0..3) {
     0 => _ = Fs.files.swap_remove(each(contents, glif))
-    1 => Fs.files[each(contents, glif)] = copy each("", "<html/>", "<plist><array/></plist>").bytes
-    else => write_plist(contents, "<key>a</key><string>{each("", ".", "..", "../a.glif")}</string>")
+    1 => write_file(each(contents, glif), each("", "<html/>", "<plist><array/></plist>"))
+    else => write_plist(contents, glyph_entry("a", each("", ".", "..", "../a.glif")))
   }
 
   _ = load(["A.ufo"]) catch e {
@@ -619,7 +517,7 @@ test "a blank name is refused, wherever a letter or a group is named" {
     ("groups", group_entry("public.kern{each(1, 2)}.{blank}", "T")),
     ("kerning", rule_entry(each("", "public.kern1.") + blank, "o", "1")),
     ("kerning", rule_entry("T", each("", "public.kern2.") + blank, "1")),
-    ("glyphs/contents", "<key>{blank}</key><string>T.glif</string>"),
+    ("glyphs/contents", glyph_entry(blank, "T.glif")),
   )
   write_glyphs("A.ufo", [Glyph { name: "T" }])
   write_plist("A.ufo/{file}.plist", entries)

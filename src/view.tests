@@ -1,10 +1,10 @@
 // A Session runs the view with no terminal.
-import io
 import system { FakeDisk }
 import ./family { Family, Glyph }
 import ./fixtures { SmallWeight, all_pairs, plain_winner, small_letters, small_pairs, weight_of }
 import ./kerning { Pair, Weight }
 import ./ufo
+import ./ufo_writer { write_glyphs, write_sample, write_weight }
 
 const down = "\x1b[B"
 const right = "\x1b[C"
@@ -213,21 +213,10 @@ test "a word finds signs and accented letters by name, in a family that draws no
     == ["-15*", "-20*", "-10*", "+10*", "-40*", "-30*", "-35*"]
 }
 
-fn save_plist(file: Path, entries: Str) { io.save(file, "<plist><dict>{entries}</dict></plist>") }
-
 // Writes a weight that draws these glyphs, and has one rule, for T and the last of them.
 fn write_font(name: Str, glyphs: [Glyph], amount: Int) {
-  folder: Path = "fonts/{name}.ufo"
-  io.make_folders("{folder}/glyphs")
-  save_plist("{folder}/metainfo.plist", "<key>formatVersion</key><integer>3</integer>")
-  cell = "<key>{glyphs[glyphs.size - 1].name}</key><integer>{amount}</integer>"
-  save_plist("{folder}/kerning.plist", "<key>T</key><dict>{cell}</dict>")
-  files = glyphs.map(glyph => "<key>{glyph.name}</key><string>{glyph.name}.glif</string>")
-  save_plist("{folder}/glyphs/contents.plist", files.join(""))
-  for glyph in glyphs {
-    values = glyph.chars.map(char => "<unicode hex='{Int(char).hex(4)}'/>").join("")
-    io.save("{folder}/glyphs/{glyph.name}.glif", "<glyph>{values}</glyph>")
-  }
+  write_weight("fonts/{name}.ufo", weight_of("T {glyphs[glyphs.size - 1].name} {amount}", name))
+  write_glyphs("fonts/{name}.ufo", glyphs)
 }
 
 fn glyph_of(name: Str, chars: Str) -> Glyph { Glyph { name, chars: chars.char_list() } }
@@ -460,16 +449,9 @@ fn details_of(rows: [Text]) -> List<Text> {
   rows[top..rows.size - 1]
 }
 
-const sample_files = embed "../sample/"
-
-fn sample_disk() -> FakeDisk {
-  var disk = FakeDisk.new()
-  for (name, contents) in sample_files { disk.files["sample/{name}"] = copy contents }
-  disk
-}
-
 test "the sample has two causes, and one weight alone has none"
-    with Fs, Disk, FileInfo, FileControl = sample_disk() {
+    with Fs, Disk, FileInfo, FileControl = FakeDisk.new() {
+  write_sample()
   rows = rows_after("5", App.new(ufo.load(["sample"])))
   expect rows[1].ends_with(" 2 causes") and rows[3] == "Swing Pairs First pair Strip Reason"
   expect table_of(rows) == ["20 3 r v -0+ r @v changes sign", "15 3 L A ++- L @A changes sign"]
@@ -668,7 +650,8 @@ test "a strip has the chosen weight standing out, and is whole or shows where it
 }
 
 test "a switches the sample's five redundant exceptions to one, and that's remembered"
-    with Fs, Disk, FileInfo, FileControl = sample_disk() {
+    with Fs, Disk, FileInfo, FileControl = FakeDisk.new() {
+  write_sample()
   state = App.new(ufo.load(["sample"]))
   full = rows_after("4", state)
   expect full[0].ends_with("Full list: by weight") and full[1].ends_with(" 5 exceptions")
