@@ -1,6 +1,6 @@
 import ./fixtures {
-  SmallWeight, accented, all_pairs, plain_spacing, plain_winner, rule_of, small_letters,
-  three_weights, ungrouped, wide_letters, wide_weights,
+  SmallWeight, all_pairs, plain_spacing, plain_winner, rule_of, small_letters, three_weights,
+  ungrouped, weight_of, wide_letters, wide_weights,
 }
 
 // Returns each cause's swing and pairs.
@@ -56,8 +56,12 @@ fn reasons_of(take weights: List<Weight>) -> List<Reason> {
   flips_of(weights).map(flip => flip.reason)
 }
 
+fn f_weights(light: Str, regular: Str, bold: Str) -> List<Weight> {
+  three_weights(light, regular, bold, firsts: "f", seconds: "i idieresis, n")
+}
+
 test "a strip tells a zero of either sign from no rule" {
-  weights = ["A V -5", "A V 0", "A V -0.0", "", "A V 0.001"].map(rules => accented("W", rules))
+  weights = ["A V -5", "A V 0", "A V -0.0", "", "A V 0.001"].map(rules => weight_of(rules))
   expect flips_of(weights)[0].strip == [:tightens, :zero_rule, :zero_rule, :no_rule, :loosens]
 }
 
@@ -68,25 +72,25 @@ test "a rule that changes sign is blamed, even where an exception hides it" {
 
 test "a weight lacks an exception, whether that tightens or loosens" {
   expect reasons_of(fixtures.forgotten_exception()) == [:lacks(2, rule_of("f idieresis"))]
-  expect reasons_of(three_weights("@f @i 10", "", "f i -5")) == [:lacks(0, rule_of("f i"))]
+  expect reasons_of(f_weights("@f @i 10", "", "f i -5")) == [:lacks(0, rule_of("f i"))]
 }
 
 test "a hidden rule doesn't change sign if it's zero, or loosens in both weights" {
   rules = each("@f @n 0, f n -5", "@f @n 20, f n -5")
-  expect reasons_of(three_weights(rules, "", "@f @n 10")) == [:lacks(2, rule_of("f n"))]
-  expect reasons_of(three_weights("@f @n 20, f n -5", "", "@f @n -20, f @n 10"))
+  expect reasons_of(f_weights(rules, "", "@f @n 10")) == [:lacks(2, rule_of("f n"))]
+  expect reasons_of(f_weights("@f @n 20, f n -5", "", "@f @n -20, f @n 10"))
     == [:lacks(2, rule_of("f n"))]
 }
 
 test "a letter and a group is more specific than a group and a letter" {
-  expect reasons_of(three_weights("f @n -5", "", "@f n 5")) == [:lacks(2, rule_of("f @n"))]
+  expect reasons_of(f_weights("f @n -5", "", "@f n 5")) == [:lacks(2, rule_of("f @n"))]
 }
 
 test "groups differ if the rules are of one kind, or the more specific is in both weights" {
   expect reasons_of(fixtures.misplaced_letter()) == [:groups_differ]
   rules = "T @o -60, @T @n 10"
-  expect reasons_of([accented("Light", rules, "o c"), accented("Bold", rules, "o, n c")])
-    == [:groups_differ]
+  weights = [weight_of(rules, "Light", seconds: "o c"), weight_of(rules, "Bold", seconds: "o, n c")]
+  expect reasons_of(weights) == [:groups_differ]
 }
 
 test "the suspect is the tightest weight only if fewer weights tighten than loosen" {
@@ -99,8 +103,8 @@ test "the suspect is the tightest weight only if fewer weights tighten than loos
     ("0 -5 0 0 5 9", 1),
     ("-5 -9 1 2 3", 1),
   ] {
-    weights = amounts.words().map(amount => accented("W", "A V {amount}"))
-    expect flips_of(weights + [accented("Unkerned", "")])[0].suspect() == suspect
+    weights = amounts.words().map(amount => weight_of("A V {amount}"))
+    expect flips_of(weights + [weight_of("", "Unkerned")])[0].suspect() == suspect
   }
 }
 
@@ -116,7 +120,7 @@ fn is_more_specific(one: Rule, other: Rule) -> Bool {
   places[0] < places[1]
 }
 
-// The ticket's three reasons, tried in its order.
+// The three reasons, tried in the order that README.md gives them.
 fn plain_reason(weights: [Weight], tightest: Extreme, loosest: Extreme) -> Reason {
   both_ways = [(tightest, loosest), (loosest, tightest)]
   for (one, other) in both_ways {

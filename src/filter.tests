@@ -63,7 +63,7 @@ fn kept(take weights: List<Weight>, query: Str) -> List<Text> {
 }
 
 test "a cause matches by any rule that wins for it, but not by one that's only overridden" {
-  weights = fixtures.three_weights("T n -5, @T @n -9", "T @n 0", "T n 5, Tcaron n 0")
+  weights = fixtures.three_weights("T n -5, @T @n -9", "T @n 0", "T n 5, Tcaron n 0", seconds: "n")
   expect kept(weights, each("T @n", "@n", "* @", "*@")) == ["T n"]
   expect kept(weights, each("@T", "@T @n", "@n T", "T @n n")).is_empty()
 }

@@ -19,24 +19,6 @@ pub fn rule_of(text: Str) -> Rule {
   Rule { first: side(names.first), second: side(names.second) }
 }
 
-// Reads rules such as "@T @o -80, T e 0". First in a pair, @T is T and Tcaron. Second, @o is o, e
-// and c, and @v is v alone.
-pub fn weight_of(rules: Str, name: Str = "Regular") -> Weight {
-  var weight = Weight { name }
-  for letter in ["T", "Tcaron"] { weight.first_groups.add("T", letter) }
-  for letter in ["o", "e", "c"] { weight.second_groups.add("o", letter) }
-  weight.second_groups.add("v", "v")
-  add_rules(edit weight, rules)
-  weight
-}
-
-fn add_rules(edit weight: Weight, rules: Str) {
-  for entry in rules.split(',') {
-    (names, some(amount)) = entry.cut_last(' ') else continue
-    weight.rules[rule_of(names)] = amount.to_float() else panic("a rule ends with its amount")
-  }
-}
-
 // Reads groups such as "T Tcaron, f". Each is called by its first letter.
 fn groups_of(text: Str) -> Groups {
   var built = Groups.new()
@@ -48,40 +30,73 @@ fn groups_of(text: Str) -> Groups {
   built
 }
 
-// A weight whose groups have accented letters, unless it's given others for the second side.
-pub fn accented(name: Str, rules: Str, seconds: Str = "o odieresis, i idieresis, n") -> Weight {
-  var weight = Weight {
-    name,
-    first_groups: groups_of("T Tcaron, f"),
-    second_groups: groups_of(seconds),
+// The groups that a weight has for each side of a pair, unless its test gives others.
+const usual_firsts = "T Tcaron"
+const usual_seconds = "o e c, v"
+
+// Reads rules such as "@T @o -80, T e 0".
+pub fn weight_of(
+  rules: Str,
+  name: Str = "Regular",
+  firsts: Str = usual_firsts,
+  seconds: Str = usual_seconds,
+) -> Weight {
+  var weight = Weight { name, first_groups: groups_of(firsts), second_groups: groups_of(seconds) }
+  for entry in rules.split(',') {
+    (names, some(amount)) = entry.cut_last(' ') else continue
+    weight.rules[rule_of(names)] = amount.to_float() else panic("a rule ends with its amount")
   }
 
-  add_rules(edit weight, rules)
   weight
 }
 
-pub fn three_weights(light: Str, regular: Str, bold: Str) -> List<Weight> {
-  [accented("Light", light), accented("Regular", regular), accented("Bold", bold)]
+pub fn three_weights(
+  light: Str,
+  regular: Str,
+  bold: Str,
+  firsts: Str = usual_firsts,
+  seconds: Str = usual_seconds,
+) -> List<Weight> {
+  [("Light", light), ("Regular", regular), ("Bold", bold)].map(
+    ((name, rules)) => weight_of(rules, name, firsts, seconds)
+  )
+}
+
+// Light and Bold, with no groups.
+pub fn ungrouped(light: Str, bold: Str) -> List<Weight> {
+  [weight_of(light, "Light", "", ""), weight_of(bold, "Bold", "", "")]
 }
 
 // Bold lacks an exception that the others have.
 pub fn forgotten_exception() -> List<Weight> {
-  three_weights("@f @i -10, f idieresis 40", "@f @i -10, f idieresis 50", "@f @i -10")
+  three_weights(
+    "@f @i -10, f idieresis 40",
+    "@f @i -10, f idieresis 50",
+    "@f @i -10",
+    firsts: "f",
+    seconds: "i idieresis",
+  )
 }
 
 // Bold has odieresis in another group.
 pub fn misplaced_letter() -> List<Weight> {
   rules = "@T @o -60, @T @n 10"
-  [accented("Light", rules), accented("Regular", rules), accented("Bold", rules, "o, n odieresis")]
+  [
+    weight_of(rules, "Light", seconds: "o odieresis, n"),
+    weight_of(rules, "Regular", seconds: "o odieresis, n"),
+    weight_of(rules, "Bold", seconds: "o, n odieresis"),
+  ]
 }
 
 // Bold's rule has lost its minus sign, and exceptions take two of its pairs.
 pub fn lost_minus_sign() -> List<Weight> {
-  three_weights("@T @o -40", "@T @o -50, Tcaron o -50", "@T @o 40, T o 0")
+  three_weights("@T @o -40", "@T @o -50, Tcaron o -50", "@T @o 40, T o 0", seconds: "o odieresis")
 }
 
 // Regular has a zero for one pair, and no rule for the rest.
-pub fn zero_and_no_rule() -> List<Weight> { three_weights("@T @o -20", "T o 0", "@T @o 20") }
+pub fn zero_and_no_rule() -> List<Weight> {
+  three_weights("@T @o -20", "T o 0", "@T @o 20", seconds: "o odieresis")
+}
 
 // T o repeats its group's rule in each weight. Tcaron odieresis does too, except in Bold.
 pub fn one_that_bold_needs() -> List<Weight> {
@@ -89,6 +104,7 @@ pub fn one_that_bold_needs() -> List<Weight> {
     "@T @o -60, T o -60, Tcaron odieresis -60",
     "@T @o -50, T o -50, Tcaron odieresis -50",
     "@T @o -40, T o -40, Tcaron odieresis -10",
+    seconds: "o odieresis",
   )
 }
 
@@ -109,15 +125,6 @@ pub fn hiding_one_that_stays() -> List<Weight> {
     weight_of("@T @v -50, @T v -70, T @v -50, T v -50, Tcaron v 1", "Light"),
     weight_of("@T v -70", "Bold"),
   ]
-}
-
-// Light and Bold, with no groups.
-pub fn ungrouped(light: Str, bold: Str) -> List<Weight> {
-  [("Light", light), ("Bold", bold)].map(((name, rules)) => {
-    var weight = Weight { name }
-    add_rules(edit weight, rules)
-    weight
-  })
 }
 
 pub fn large_and_small_swings() -> List<Weight> {

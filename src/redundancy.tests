@@ -1,6 +1,4 @@
-import ./fixtures {
-  SmallWeight, accented, plain_spacing, plain_winner, rule_of, small_pairs, weight_of,
-}
+import ./fixtures { SmallWeight, plain_spacing, plain_winner, rule_of, small_pairs, weight_of }
 
 fn reasons(rules: Str) -> List<(Text, Reason)> {
   find(weight_of(rules)).map(found => ("{found.rule}", found.reason))
@@ -144,8 +142,8 @@ test "a reason varies if its kind does, or the rules that it names" {
 
 test "a reason doesn't vary with the order of a group's letters" {
   rules = "T @o -8, @T o -8, @T odieresis -8"
-  light = accented("Light", rules)
-  var bold = accented("Bold", rules, seconds: "")
+  light = weight_of(rules, "Light", seconds: "o odieresis")
+  var bold = weight_of(rules, "Bold", seconds: "")
   for letter in ["odieresis", "o"] { bold.second_groups.add("o", letter) }
   expect find(bold)[0].reason == same_as(["@T odieresis", "@T o"])
   expect short_rows([light, bold]) == [("T @o", [0, 1], same_as(["@T o", "@T odieresis"]))]
@@ -162,8 +160,8 @@ fn in_name_order(reason: Reason) -> Reason {
   if reason is :repeats(rules) { :repeats(rules.sorted_by(rule => "{rule}")) } else { reason }
 }
 
-// The ticket's check by hand: count an exception's rows in the full list, and the weights that have
-// it.
+// The model: an exception is in the short list if it has a row in the full list for each weight
+// that has it.
 fn expect_as_by_hand(weights: [Weight]) {
   var rows = Map<Rule, List<(Size, Reason)>>()
   for at, weight in weights {

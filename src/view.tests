@@ -681,7 +681,7 @@ test "the short list opens an exception in the first weight that has it, and Esc
 }
 
 test "the short list has nothing to open if the first weight's group is empty" {
-  state = app_of([weight_of("T @n 0"), fixtures.accented("Bold", "T @n 0")])
+  state = app_of([weight_of("T @n 0", seconds: ""), weight_of("T @n 0", "Bold", seconds: "n")])
   expect table_of(rows_after("4a\r", state)) == ["T @n 2 of 2 varies by weight"]
 }
 
@@ -703,9 +703,9 @@ test "the short list can be filtered, and a is just a letter there" {
 
 test "the filter keeps an exception by its group's letters in any weight that has it" {
   weights = [
-    fixtures.accented("Light", "T @o 0", seconds: "o"),
-    fixtures.accented("Regular", "", seconds: "o c"),
-    fixtures.accented("Bold", "T @o 0", seconds: "o e"),
+    weight_of("T @o 0", "Light", seconds: "o"),
+    weight_of("", "Regular", seconds: "o c"),
+    weight_of("T @o 0", "Bold", seconds: "o e"),
   ]
   expect table_of(rows_after("4a/T e", app_of(weights)))
     == ["T @o 2 of 3 a zero that cancels nothing"]
