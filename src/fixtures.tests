@@ -253,3 +253,8 @@ fn score(within: Groups, named: Side, letter: Str, points: Int) -> Int? {
 pub fn plain_spacing(weight: Weight, pair: Pair) -> F64 {
   if plain_winner(weight, pair) is some(rule) { weight.rules[rule] } else { 0.0 }
 }
+
+pub fn plain_others(letters: [Text], weight: Weight, pair: Pair) -> List<Pair> {
+  rule = plain_winner(weight, pair) else return []
+  all_pairs(letters).filter(other => other != pair and plain_winner(weight, other) == rule)
+}
