@@ -3,9 +3,11 @@ import file_details
 import sockets { FakeSignals }
 import system { FakeDisk, FakeEnv, FakeLog, FakeStdin, FakeStdout }
 import unix { FakeTerminal }
+import ./family { Glyph }
 import ./fixtures { weight_of }
 import ./ufo_writer {
-  glyph_entry, group_entry, rule_entry, write_file, write_plist, write_ufo, write_weight,
+  glyph_entry, group_entry, rule_entry, write_file, write_glyphs, write_light_and_bold, write_plist,
+  write_sample, write_ufo, write_weight,
 }
 
 with Env = FakeEnv { vars: Map(), arguments: ["A.ufo"] },
@@ -25,6 +27,15 @@ test "q quits, and the terminal is put back" {
   Stdin.after(2s, "q")
   expect main() == 0 and Terminal.mode is :normal
   expect Stdout.out.contains("Thorn")
+}
+
+test "q quits from the help" {
+  run_as_written()  // If the q were lost, the program would rightly keep running.
+  write_sample()
+  Env.arguments = ["sample"]
+  Stdin.after(1s, "?")
+  Stdin.after(2s, "q")
+  expect main() == 0 and Stdout.out.contains("Keys and marks")
 }
 
 test "Ctrl-C isn't a success" {
@@ -55,6 +66,18 @@ test "a damaged font is reported with its line, and nothing is drawn" {
   expect Log.lines == ["kerning: A.ufo/kerning.plist:2: <dict> is never closed"]
 }
 
+test "a glyph's Unicode value has to be given, and has to be a character" {
+  (element, message) = each(
+    (`<unicode hex="D800"/>`, "D800 isn't a character"),
+    ("<unicode/>", "expected a hex attribute"),
+  )
+  write_light_and_bold()
+  write_glyphs("fonts/Light.ufo", [Glyph { name: "T" }])
+  write_file("fonts/Light.ufo/glyphs/T.glif", "<glyph>{element}</glyph>")
+  Env.arguments = ["fonts"]
+  expect main() == 1 and Log.lines == ["kerning: fonts/Light.ufo/glyphs/T.glif:1: {message}"]
+}
+
 test "a font has to be named, and has to exist" {
   Env.arguments = []
   expect main() == 2
@@ -71,6 +94,22 @@ test "a zipped weight is refused, beside another, alone in its folder or named" 
   expect main() == 1
   expect Log.lines
     == ["kerning: fonts/{name}: is zipped, so unzip it, or name just the weights that you want"]
+}
+
+test "of a zip and a UFO 2, the first by name is refused, and a zip comes before damaged kerning" {
+  zipped = "is zipped, so unzip it, or name just the weights that you want"
+  too_old = "only UFO 3 can be read, so save the font as that"
+  (version, zip, message) = each(
+    (2, "Archive.zip", "Archive.zip: {zipped}"),
+    (2, "proofs.zip", "Bold.ufo/metainfo.plist:2: {too_old}"),
+    (3, "proofs.zip", "proofs.zip: {zipped}"),
+  )
+  write_light_and_bold()
+  write_ufo("fonts/Bold.ufo", version: version)
+  if version == 3 { write_file("fonts/Bold.ufo/kerning.plist", "") }
+  write_file("fonts/{zip}", "PK")
+  Env.arguments = ["fonts"]
+  expect main() == 1 and Log.lines == ["kerning: fonts/{message}"]
 }
 
 test "kerning that names groups is refused without its groups.plist" {

@@ -12,6 +12,8 @@ import ./view
 pub const down = "\x1b[B"
 pub const right = "\x1b[C"
 pub const left = "\x1b[D"
+pub const home = "\x1b[H"
+pub const end = "\x1b[F"
 pub const escape = "\x1b"
 
 pub type NameLength = Int where 0 <= it <= 40

@@ -325,6 +325,14 @@ test "a rule for old-style groups is refused, at the line that has the name" {
   expect refusal("A.ufo") == "A.ufo/kerning.plist:4: @o {reason}"
 }
 
+test "an old-style first name is refused once its first rule's second name has been read" {
+  write_ufo("A.ufo")
+  write_plist("A.ufo/kerning.plist", rule_entry("@MMK_L_T", "", "-40"))
+  expect refusal("A.ufo") == "A.ufo/kerning.plist:2: a name is blank"
+  write_plist("A.ufo/kerning.plist", rule_entry("@MMK_L_T", "o", "-40</real><key/><real>0"))
+  expect refusal("A.ufo").contains("@MMK_L_T looks like a group")
+}
+
 test "an old-style name is proper after a prefix, and where no rule has it" {
   write_ufo("A.ufo")
   (first, second) = ("public.kern1.@MMK_L_T", "public.kern2.@MMK_R_o")

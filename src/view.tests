@@ -1,11 +1,26 @@
 import system { FakeDisk }
 import ./family { Glyph }
 import ./fixtures { plain_others, weight_of }
-import ./screens { app_of, down, escape, render, right, rows_after, shows, table_of, two_weights }
+import ./screens {
+  app_of, down, end, escape, frame_after, home, render, right, rows_after, sample_app, shows,
+  table_of, two_weights,
+}
 import ./ufo
-import ./ufo_writer { write_glyphs, write_weight }
+import ./ufo_writer { write_glyphs, write_light_and_bold, write_weight }
 
 with Fs, Disk, FileInfo, FileControl = FakeDisk.new()
+
+test "a click on a tab shows its list" {
+  column = frame_after("", sample_app()).text().find_bytes("3 Flips") else panic("it has no tab")
+  click = "\x1b[<0;{column + 1};1M\x1b[<0;{column + 1};1m"
+  rows = rows_after(click, sample_app())
+  expect rows[1].ends_with(" 6 pairs") and rows == rows_after("3", sample_app())
+}
+
+test "End and Home go to the last row and the first" {
+  expect rows_after("3{end}\r", sample_app())[0] == "r y flips between weights"
+  expect rows_after("3{end}\r{escape}{home}\r", sample_app())[0] == "L A flips between weights"
+}
 
 test "the filter applies as it's typed, even to a letter that's also a command" {
   expect rows_after("/q").has("Filter: q 1 pair")
@@ -13,6 +28,22 @@ test "the filter applies as it's typed, even to a letter that's also a command" 
   expect rows_after("/x").has("Nothing here matches the filter.")
   expect rows_after("/T o o").has("A filter is one name or two.")
   expect shows(rows_after("/q{each("", "\r")}{escape}"), "8 pairs")
+}
+
+test "a blank filter isn't blamed for an empty short list, but one of three names is" {
+  write_light_and_bold()
+  state = load_fonts(["Light", "Bold"])
+  expect rows_after("4a/ ", state)[3] == "No exception is redundant in every weight that has it."
+  expect rows_after("4a/T o o", state)[3] == "A filter is one name or two."
+}
+
+test "filtering from the word's tab goes to Pairs, and keeps the word" {
+  filtered = rows_after("wTo\r/r v\r", sample_app())
+  expect filtered == rows_after("1/r v\r", sample_app())
+  expect table_of(filtered) == ["r v -5* 0* +15* r @v"]
+
+  word = rows_after("wTo\r/r v\r2", sample_app())
+  expect word[1] == "Word: To 1 pair" and table_of(word) == ["T o -100* -95* -80* T @o"]
 }
 
 test "a word lists its pairs, kerned or not, whatever the filter is" {

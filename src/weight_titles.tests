@@ -16,6 +16,12 @@ test "a redundant exception's weight isn't mistaken for one whose name starts al
   expect shows(rows, "ExtraLight T o") and shows(rows, "ExtraBold T o")
 }
 
+test "a name that's too long is shown by its weight's number and its end" {
+  weights = ["Light", "Display SemiCondensed ExtraBold"].map(name => weight_of("T o 0", name))
+  expect rows_after("4", app_of(weights))[5]
+    == "#2…SemiCondensed ExtraBold T o 0 a zero that cancels …"
+}
+
 test "weights look different wherever they're named, wherever their names differ" (
   before: NameLength,
   after: NameLength,
