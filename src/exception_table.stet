@@ -2,7 +2,7 @@
 import extra/term_ui as ui
 import ./app { App, Finding }
 import ./pair_table { amount_style, fitted_amount, muted, warning }
-import ./redundancy { Dispensable, Reason }
+import ./redundancy { Dispensable, Mark, Reason }
 
 const amount_width = 6
 
@@ -24,14 +24,10 @@ pub fn show(state: App, findings: [Finding], screen_width: Size) -> Size {
     takes_focus: not state.is_typing,
     (row, column) => cell(state, titles, findings[row], column),
   )
-  if findings.any(finding => finding.exception.is_needed_without_others) {
-    ui.label(
-      "! Keep this one if you remove the weight's other redundant exceptions.",
-      style: warning,
-    )
-  }
-
-  if findings.any(finding => finding.exception.must_go_first) { explain_going_first() }
+  explain_marks(
+    "the weight's other redundant exceptions",
+    mark => findings.any(finding => finding.exception.mark == mark),
+  )
   selected
 }
 
@@ -51,16 +47,21 @@ pub fn show_short_list(state: App, listed: [Dispensable]) -> Size {
     takes_focus: not state.is_typing,
     (row, column) => short_cell(listed[row], state.family.weights.size, column),
   )
-  if listed.any(exception => exception.is_needed_without_others) {
-    ui.label("! Keep this one if you remove the short list's other exceptions.", style: warning)
-  }
-
-  if listed.any(exception => exception.must_go_first) { explain_going_first() }
+  explain_marks("the short list's other exceptions", mark => listed.any(one => one.mark == mark))
   selected
 }
 
-fn explain_going_first() {
-  ui.label("^ Remove this one first, or removing others could put it into effect.", style: warning)
+fn explain_marks(others: Str, is_listed: fn(Mark) -> Bool) {
+  if is_listed(:keep) {
+    ui.label("! Keep this one if you remove {others}.", style: warning)
+  }
+
+  if is_listed(:remove_first) {
+    ui.label(
+      "^ Remove this one first, or removing others could put it into effect.",
+      style: warning,
+    )
+  }
 }
 
 fn cell(state: App, weight_titles: [Text], finding: Finding, column: Size) {
@@ -68,7 +69,7 @@ fn cell(state: App, weight_titles: [Text], finding: Finding, column: Size) {
   exception = finding.exception
   amount = weight.rules[exception.rule]
   match column {
-    0 => mark(exception.is_needed_without_others, exception.must_go_first)
+    0 => ui.label(symbol(exception.mark), style: warning)
     1 => ui.label(weight_titles[finding.weight_index])
     2 => ui.label("{exception.rule}")
     3 => ui.label(
@@ -82,15 +83,17 @@ fn cell(state: App, weight_titles: [Text], finding: Finding, column: Size) {
 
 fn short_cell(exception: Dispensable, weight_count: Size, column: Size) {
   match column {
-    0 => mark(exception.is_needed_without_others, exception.must_go_first)
+    0 => ui.label(symbol(exception.mark), style: warning)
     1 => ui.label("{exception.rule}")
     2 => ui.label("{exception.weight_indexes.size} of {weight_count}")
     else => ui.label(exception.reason.map(describe) else "varies by weight", style: muted)
   }
 }
 
-fn mark(must_stay: Bool, must_go_first: Bool) {
-  ui.label(if must_stay { "!" } else if must_go_first { "^" } else { "" }, style: warning)
+table symbol(mark: Mark) -> Str {
+  :unmarked     => ""
+  :keep         => "!"
+  :remove_first => "^"
 }
 
 fn describe(reason: Reason) -> Text {

@@ -44,14 +44,14 @@ test "a rule for two groups isn't an exception" { expect reasons("@T @o 0").is_e
 
 test "of two exceptions that stand in for each other, one is marked to keep" {
   found = find(weight_of("@T @v -80, T @v -50, T v -50"))
-  expect found.map(one => one.is_needed_without_others) == [false, true]
+  expect found.map(one => one.mark) == [:unmarked, :keep]
 }
 
 test "an exception isn't marked for hiding one that goes too, whatever its letter is called" {
   letter = each("V", ".notdef", "1")
   var weight = weight_of("@T @v -50, @T v -70, Tcaron v 1, T v 2, {letter} @v -50, {letter} v -50")
   weight.first_groups.add("T", letter)
-  expect find(weight).map(one => one.is_needed_without_others) == [false, false, false]
+  expect find(weight).map(one => one.mark is :keep) == [false, false, false]
 }
 
 fn without(take weight: Weight, removed: [Rule]) -> Weight {
@@ -92,11 +92,11 @@ fn expect_as_if_removed(weight: Weight) {
       == (not is_for_groups and is_same_without(weight, [rule]))
   }
 
-  removable = found.filter(one => not one.is_needed_without_others).map(one => one.rule)
+  removable = found.filter(one => one.mark is not :keep).map(one => one.rule)
   expect is_same_without(weight, removable)
   for one in found {
-    expect one.is_needed_without_others == not is_same_without(weight, removable + [one.rule])
-    expect one.must_go_first
+    expect (one.mark is :keep) == not is_same_without(weight, removable + [one.rule])
+    expect (one.mark is :remove_first)
       == not is_same_without(weight, removable.filter(rule => rule != one.rule))
     expect_true_reason(weight, one)
   }
@@ -189,16 +189,16 @@ test "the short list agrees with checking the full list by hand" (
 }
 
 fn short_marks(weights: [Weight]) -> List<Text> {
-  short_list(weights).map(one => {
-    keep = if one.is_needed_without_others { "!" } else { "" }
-    first = if one.must_go_first { "^" } else { "" }
-    "{keep}{first}{one.rule}"
+  short_list(weights).map(one => match one.mark {
+    :unmarked => "{one.rule}"
+    :keep => "!{one.rule}"
+    :remove_first => "^{one.rule}"
   })
 }
 
 test "the short list keeps an exception that hides one that another weight needs" {
   weights = fixtures.hiding_one_that_stays()
-  expect find(weights[0]).all(one => not one.is_needed_without_others)
+  expect find(weights[0]).all(one => one.mark is not :keep)
   expect short_marks(weights) == ["T @v", "!T v"]
   expect short_marks(weights[..1]) == ["^@T v", "T @v", "T v"]
 }
@@ -211,12 +211,12 @@ test "the short list doesn't keep an exception whose stand-in has to stay anyway
 
 fn expect_safe_marks(weights: [Weight]) {
   listed = short_list(weights)
-  removable = listed.filter(one => not one.is_needed_without_others).map(one => one.rule)
+  removable = listed.filter(one => one.mark is not :keep).map(one => one.rule)
   expect weights.all(weight => is_same_without(weight, removable))
   for one in listed {
-    expect one.is_needed_without_others
+    expect (one.mark is :keep)
       == weights.any(weight => not is_same_without(weight, removable + [one.rule]))
-    expect one.must_go_first == weights.any(
+    expect (one.mark is :remove_first) == weights.any(
       weight => not is_same_without(weight, removable.filter(rule => rule != one.rule))
     )
   }

@@ -6,11 +6,11 @@ pub data Dispensable {
   rule: Rule,
   weight_indexes: List<Size>,  // The weights that have it, in order.
   reason: Reason?,             // This is none if it varies by weight.
-  // These are like a Redundant's marks, but are for removing the short list's exceptions, each from
-  // every weight. A weight's own marks won't do, since they count on others going too.
-  is_needed_without_others: Bool,
-  must_go_first: Bool,
+  // A weight's own marks won't do here, since they count on its other exceptions going too.
+  mark: Mark,
 }
+
+spec fn Dispensable.marked(self) -> Marked { Marked { rule: @rule, mark: @mark } }
 
 spec fn is_dispensable(weights: [Weight], rule: Rule) -> Bool {
   rule.letter_count() > 0
@@ -45,18 +45,6 @@ spec fn is_common_reason(given: Reason?, weights: [Weight], rule: Rule) -> Bool 
   }
 }
 
-// True if `after` is what's left of a weight when a designer removes the rows that must go first,
-// and then any of the unmarked ones.
-spec fn heeds_marks(before: Weight, listed: [Dispensable], after: Weight) -> Bool {
-  has_same_groups(after, before)
-    and listed.all(one => not (one.must_go_first and after.rules.has(one.rule)))
-    and every rule: Rule {
-      after.rules.get(rule) == before.rules.get(rule)
-        or (not after.rules.has(rule)
-          and listed.any(one => one.rule == rule and not one.is_needed_without_others))
-    }
-}
-
 // Returns the family's dispensable exceptions, sorted by name.
 pub fn short_list(weights: [Weight]) -> List<Dispensable> {
   claim every rule: Rule {
@@ -81,53 +69,20 @@ pub fn short_list(weights: [Weight]) -> List<Dispensable> {
     removing_is_safe(weight, one.rule, after)
   }
 
-  // Nor does one who deletes several and heeds the marks, which never contradict each other.
-  claim every one in result { not (one.is_needed_without_others and one.must_go_first) }
-  claim every weight in weights {
-    every after: Weight {
-      if heeds_marks(weight, result, after) {
-        every pair: Pair { after.spacing(pair) == weight.spacing(pair) }
-      }
-    }
-  }
+  // Nor does one who deletes several and heeds the marks.
+  claim every weight in weights { are_safe_marks(weight, result.map(one => one.marked())) }
 
-  exceptions = dispensable_exceptions(weights).sorted_by(rule => "{rule}")
-  tidy = tidied_together(weights, exceptions)
-  listed = exceptions.map(rule => Dispensable.new(weights, tidy, rule))
-  prove every one in listed { not (one.is_needed_without_others and one.must_go_first) }
-  prove every at, weight in weights {
-    every after: Weight {
-      if heeds_marks(weight, listed, after) {
-        every pair: Pair { after.spacing(pair) == tidy[at].spacing(pair) }
-      }
-    }
-  } by {
-    heeding_marks_is_safe(weight, listed, tidy[at], after)
-  }
-
-  listed
+  listed = with_marks(weights, dispensable_exceptions(weights))
+  listed.map(one => Dispensable.new(weights, one))
 }
 
-fn Dispensable.new(weights: [Weight], tidy: [Weight], rule: Rule) -> Dispensable {
-  claim result.rule == rule and are_weights_with(result.weight_indexes, weights, rule)
-  claim if is_dispensable(weights, rule) { is_common_reason(result.reason, weights, rule) }
-  claim result.is_needed_without_others == any weight in tidy { weight.rules.has(rule) }
-  claim if tidy.size == weights.size {
-    result.must_go_first == any at, weight in weights {
-      weight.rules.get(rule) is some(amount) and not is_idle(tidy[at], rule, amount)
-    }
-  }
+fn Dispensable.new(weights: [Weight], one: Marked) -> Dispensable {
+  claim result.marked() == one and are_weights_with(result.weight_indexes, weights, one.rule)
+  claim if is_dispensable(weights, one.rule) { is_common_reason(result.reason, weights, one.rule) }
 
-  weight_indexes = weights_with(weights, rule)
-  Dispensable {
-    rule,
-    weight_indexes,
-    reason: common_reason(weights, weight_indexes, rule),
-    is_needed_without_others: tidy.any(weight => weight.rules.has(rule)),
-    must_go_first: weight_indexes.any(
-      at => would_take_effect(tidy[at], rule, weights[at].rules[rule])
-    ),
-  }
+  weight_indexes = weights_with(weights, one.rule)
+  reason = common_reason(weights, weight_indexes, one.rule)
+  Dispensable { rule: one.rule, weight_indexes, reason, mark: one.mark }
 }
 
 fn dispensable_exceptions(weights: [Weight]) -> List<Rule> {
@@ -144,46 +99,6 @@ fn dispensable_exceptions(weights: [Weight]) -> List<Rule> {
   }
 
   rules.keys().filter(rule => rule.is_exception() and changes_no_weight(weights, rule))
-}
-
-fn changes_no_weight(weights: [Weight], rule: Rule) -> Bool {
-  claim result == every weight in weights {
-    if weight.rules.has(rule) { not is_needed(weight, rule) }
-  }
-
-  weights.all(weight => not weight.rules.has(rule) or changes_nothing(weight, rule))
-}
-
-// True if `tidy` is the weights without some of the candidates, each of which is gone from them
-// all, and no pair has changed.
-spec fn is_tidying(weights: [Weight], candidates: [Rule], tidy: [Weight]) -> Bool {
-  tidy.size == weights.size and every at, weight in weights {
-    has_same_groups(tidy[at], weight)
-      and every pair: Pair { tidy[at].spacing(pair) == weight.spacing(pair) }
-      and every rule: Rule {
-        tidy[at].rules.get(rule) == weight.rules.get(rule)
-          or (candidates.has(rule) and every other in tidy { not other.rules.has(rule) })
-      }
-  }
-}
-
-// This is like `tidied`, but a candidate goes from all the weights or from none.
-fn tidied_together(weights: [Weight], candidates: [Rule]) -> List<Weight> {
-  claim is_tidying(weights, candidates, result)
-
-  var tidy = copy weights
-  for rule in candidates.sorted_by(rule => rule.strength()) {
-    remove_if_dispensable(edit tidy, rule)
-  }
-
-  tidy
-}
-
-fn remove_if_dispensable(edit weights: [Weight], rule: Rule) {
-  claim is_tidying(old weights, [rule], weights)
-
-  if not changes_no_weight(weights, rule) { return }
-  for edit weight in weights { _ = weight.rules.swap_remove(rule) }
 }
 
 fn weights_with(weights: [Weight], rule: Rule) -> List<Size> {
@@ -259,24 +174,4 @@ proof fn removing_is_safe(before: Weight, removed: Rule, after: Weight) {
   claim every pair: Pair { after.spacing(pair) == before.spacing(pair) }
 
   redundant_means_removable(before, removed, after)
-}
-
-// Heeding the marks leaves the tidied weight's rules, and some more that have no effect.
-proof fn heeding_marks_is_safe(weight: Weight, listed: [Dispensable], tidy: Weight, after: Weight) {
-  require heeds_marks(weight, listed, after) and has_same_groups(tidy, weight)
-  require every rule: Rule {
-    if listed.any(one => one.rule == rule and not one.is_needed_without_others) {
-      not tidy.rules.has(rule)
-    } else {
-      tidy.rules.get(rule) == weight.rules.get(rule)
-    }
-  }
-
-  require every one in listed {
-    if weight.rules.get(one.rule) is some(amount) {
-      one.must_go_first or is_idle(tidy, one.rule, amount)
-    }
-  }
-
-  claim every pair: Pair { after.spacing(pair) == tidy.spacing(pair) }
 }
