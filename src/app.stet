@@ -3,7 +3,7 @@ import ./causes { Cause }
 import ./family { Family, PairId }
 import ./filter
 import ./kerning { Pair, Rule, Weight }
-import ./redundancy { Dispensable, Redundant }
+import ./redundancy { FullListRow, ShortListRow }
 import ./words
 
 const nothing_flips = "No pair is tightened in one weight and loosened in another."
@@ -15,9 +15,6 @@ pub table Tab | key: Char | title: Str  | when_empty: Str {
   redundant   | '4'       | "Redundant" | "No exception is redundant."
   causes      | '5'       | "Causes"    | nothing_flips
 }
-
-// An exception that's redundant in one weight.
-pub data Finding { weight_index: Size, exception: Redundant }
 
 // True if the exception governs this pair, or else governs none and covers this one.
 pub spec fn is_shown_by(exception: Rule, weight: Weight, pair: Pair) -> Bool {
@@ -45,8 +42,8 @@ pub spec fn opens_exception(
 
 pub type Rows =
   | pairs(List<PairId>)
-  | exceptions(List<Finding>)
-  | short_list(List<Dispensable>)
+  | full_list(List<FullListRow>)
+  | short_list(List<ShortListRow>)
   | causes(List<Frozen<Cause>>)
 
 // A filter can only leave rows out. With no filter, the whole list is there.
@@ -64,7 +61,7 @@ pub spec fn Rows.is_list_for(
   tab: Tab,
   wants_short_list: Bool,
   within: Family,
-  findings: [Finding],
+  full_list: [FullListRow],
   query: Str,
 ) -> Bool {
   match tab {
@@ -73,7 +70,7 @@ pub spec fn Rows.is_list_for(
     :flips => self is :pairs(ids) and is_filtered(ids, within.flipping, query)
     :redundant if wants_short_list => self is :short_list(listed)
       and is_filtered(listed, redundancy.short_list(within.weights), query)
-    :redundant => self is :exceptions(listed) and is_filtered(listed, findings, query)
+    :redundant => self is :full_list(listed) and is_filtered(listed, full_list, query)
     :causes => self is :causes(listed) and is_filtered(listed, causes.find(within), query)
   }
 }
@@ -81,10 +78,10 @@ pub spec fn Rows.is_list_for(
 // This is copied for each key, so whatever is large is Frozen.
 pub type App {
   pub readonly family: Frozen<Family>,
-  findings: Frozen<List<Finding>>,
+  full_list: Frozen<List<FullListRow>>,
   // These aren't found until their list is shown, so that they don't slow the start.
   known_causes: Frozen<List<Frozen<Cause>>>? = none,
-  known_short_list: Frozen<List<Dispensable>>? = none,
+  known_short_list: Frozen<List<ShortListRow>>? = none,
   pub readonly tab: Tab = :pairs,
   // Which of its two lists Redundant shows.
   pub readonly wants_short_list: Bool = false,
@@ -102,12 +99,12 @@ pub type App {
   pub readonly opened: List<Page> = [],
 }
   claim @weight_index < @family.weights.size
-  claim @findings.value == findings_in(@family.weights)
+  claim @full_list.value == redundancy.full_list(@family.weights)
   claim if @known_causes is some(known) { known.value == causes.find(@family.value) }
   claim if @known_short_list is some(known) {
     known.value == redundancy.short_list(@family.weights)
   }
-  claim @rows.value.is_list_for(@tab, @wants_short_list, @family.value, @findings.value, @query)
+  claim @rows.value.is_list_for(@tab, @wants_short_list, @family.value, @full_list.value, @query)
   claim every page in @opened { page.is_true_of(@family.value) }
   claim if @opened.last() is some(page) { page.weight_index == @weight_index }
 
@@ -137,29 +134,12 @@ pub spec fn are_other_pairs(ids: [PairId], letters: [Text], weight: Weight, pair
     }
 }
 
-fn findings_in(weights: [Weight]) -> List<Finding> {
-  claim every finding: Finding {
-    result.has(finding)
-      == (finding.weight_index < weights.size
-        and redundancy.find(weights[finding.weight_index]).has(finding.exception))
-  }
-
-  claim result.all_distinct(finding => (finding.weight_index, finding.exception.rule))
-
-  var findings = List<Finding>()
-  for weight_index, weight in weights {
-    findings.append(redundancy.find(weight).map(exception => Finding { weight_index, exception }))
-  }
-
-  findings
-}
-
 pub fn App.new(take loaded: Family) -> App {
   require loaded.weights.size > 0
 
-  findings = Frozen.of(findings_in(loaded.weights))
+  full_list = Frozen.of(redundancy.full_list(loaded.weights))
   rows = Frozen.of(Rows.pairs(loaded.kerned))
-  App { family: Frozen.of(loaded), findings, rows }
+  App { family: Frozen.of(loaded), full_list, rows }
 }
 
 pub fn App.weight(self) -> read Weight { @family.weights[@weight_index] }
@@ -218,8 +198,8 @@ fn App.show_list(edit self, tab: Tab, wants_short_list: Bool, take query: Text, 
       all = @whole_short_list()
       :short_list(filter.kept_exceptions(@family.weights, all.value, query))
     }
-    :redundant => :exceptions(@findings.filter(finding => {
-      filter.accepts_rule(@family.weights[finding.weight_index], finding.exception.rule, query)
+    :redundant => :full_list(@full_list.filter(row => {
+      filter.accepts_rule(@family.weights[row.weight_index], row.rule, query)
     }))
     :causes => {
       all = @all_causes()
@@ -240,7 +220,7 @@ fn App.all_causes(edit self) -> Frozen<List<Frozen<Cause>>> {
   found
 }
 
-fn App.whole_short_list(edit self) -> Frozen<List<Dispensable>> {
+fn App.whole_short_list(edit self) -> Frozen<List<ShortListRow>> {
   found = @known_short_list else Frozen.of(redundancy.short_list(@family.weights))
   @known_short_list = found
   found
@@ -266,24 +246,24 @@ fn App.open(edit self, pair: Pair) { @opened.push(Page.new(@family.value, @weigh
 
 // Returns the pair that the selected row opens, and in which weight.
 pub fn App.selected_pair(self) -> (Pair, Size)? {
-  claim if @rows.value is :exceptions(findings) and findings.get(@selected) is some(finding) {
-    opens_exception(result, @family.value, finding.weight_index, finding.exception.rule)
+  claim if @rows.value is :full_list(listed) and listed.get(@selected) is some(row) {
+    opens_exception(result, @family.value, row.weight_index, row.rule)
   }
 
-  claim if @rows.value is :short_list(listed) and listed.get(@selected) is some(exception) {
-    exception.weight_indexes.first() is some(first)
-      and opens_exception(result, @family.value, first, exception.rule)
+  claim if @rows.value is :short_list(listed) and listed.get(@selected) is some(row) {
+    row.weight_indexes.first() is some(first)
+      and opens_exception(result, @family.value, first, row.rule)
   }
 
   match @rows.value {
     :pairs(pairs) => (@family.pair(try pairs.get(@selected)), @weight_index)
-    :exceptions(findings) => {
-      finding = try findings.get(@selected)
-      pair_to_show(@family.value, finding.weight_index, finding.exception.rule)
+    :full_list(listed) => {
+      row = try listed.get(@selected)
+      pair_to_show(@family.value, row.weight_index, row.rule)
     }
     :short_list(listed) => {
-      exception = try listed.get(@selected)
-      pair_to_show(@family.value, exception.weight_indexes[0], exception.rule)
+      row = try listed.get(@selected)
+      pair_to_show(@family.value, row.weight_indexes[0], row.rule)
     }
     :causes(_) => none
   }

@@ -1,13 +1,13 @@
 // The two tables of redundant exceptions, each with the reason why it changes nothing.
 import extra/term_ui as ui
-import ./app { App, Finding }
+import ./app { App }
 import ./pair_table { amount_style, fitted_amount, muted, warning }
-import ./redundancy { Dispensable, Mark, Reason }
+import ./redundancy { FullListRow, Mark, Reason, ShortListRow }
 
 const amount_width = 6
 
 // Returns the selected row.
-pub fn show(state: App, findings: [Finding], screen_width: Size) -> Size {
+pub fn show_full_list(state: App, listed: [FullListRow], screen_width: Size) -> Size {
   titles = pair_table.weight_titles(state.family.weights, screen_width)
   columns = [
     ui.TableColumn { title: "", width: :fixed(1) },
@@ -19,20 +19,20 @@ pub fn show(state: App, findings: [Finding], screen_width: Size) -> Size {
   selected = ui.table_list(
     "exceptions",
     columns,
-    findings.size,
+    listed.size,
     state.selected,
     takes_focus: not state.is_typing,
-    (row, column) => cell(state, titles, findings[row], column),
+    (row, column) => full_cell(state, titles, listed[row], column),
   )
   explain_marks(
     "the weight's other redundant exceptions",
-    mark => findings.any(finding => finding.exception.mark == mark),
+    mark => listed.any(row => row.mark == mark),
   )
   selected
 }
 
 // Returns the selected row.
-pub fn show_short_list(state: App, listed: [Dispensable]) -> Size {
+pub fn show_short_list(state: App, listed: [ShortListRow]) -> Size {
   columns = [
     ui.TableColumn { title: "", width: :fixed(1) },
     ui.TableColumn { title: "Exception" },
@@ -47,7 +47,7 @@ pub fn show_short_list(state: App, listed: [Dispensable]) -> Size {
     takes_focus: not state.is_typing,
     (row, column) => short_cell(listed[row], state.family.weights.size, column),
   )
-  explain_marks("the short list's other exceptions", mark => listed.any(one => one.mark == mark))
+  explain_marks("the short list's other exceptions", mark => listed.any(row => row.mark == mark))
   selected
 }
 
@@ -64,29 +64,28 @@ fn explain_marks(others: Str, is_listed: fn(Mark) -> Bool) {
   }
 }
 
-fn cell(state: App, weight_titles: [Text], finding: Finding, column: Size) {
-  weight = state.family.weights[finding.weight_index]
-  exception = finding.exception
-  amount = weight.rules[exception.rule]
+fn full_cell(state: App, weight_titles: [Text], row: FullListRow, column: Size) {
+  weight = state.family.weights[row.weight_index]
+  amount = weight.rules[row.rule]
   match column {
-    0 => ui.label(symbol(exception.mark), style: warning)
-    1 => ui.label(weight_titles[finding.weight_index])
-    2 => ui.label("{exception.rule}")
+    0 => ui.label(symbol(row.mark), style: warning)
+    1 => ui.label(weight_titles[row.weight_index])
+    2 => ui.label("{row.rule}")
     3 => ui.label(
       "{fitted_amount(amount, amount_width)} ",
       style: amount_style(amount),
       align: :right,
     )
-    else => ui.label(describe(exception.reason), style: muted)
+    else => ui.label(describe(row.reason), style: muted)
   }
 }
 
-fn short_cell(exception: Dispensable, weight_count: Size, column: Size) {
+fn short_cell(row: ShortListRow, weight_count: Size, column: Size) {
   match column {
-    0 => ui.label(symbol(exception.mark), style: warning)
-    1 => ui.label("{exception.rule}")
-    2 => ui.label("{exception.weight_indexes.size} of {weight_count}")
-    else => ui.label(exception.reason.map(describe) else "varies by weight", style: muted)
+    0 => ui.label(symbol(row.mark), style: warning)
+    1 => ui.label("{row.rule}")
+    2 => ui.label("{row.weight_indexes.size} of {weight_count}")
+    else => ui.label(row.reason.map(describe) else "varies by weight", style: muted)
   }
 }
 

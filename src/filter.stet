@@ -4,7 +4,7 @@ import ./causes { Cause }
 import ./family { Family, PairId }
 import ./groups { Groups, Side }
 import ./kerning { Rule, Weight }
-import ./redundancy { Dispensable }
+import ./redundancy { ShortListRow }
 
 // A term matches the names that begin with it, or after a *, those that contain it. Case matters,
 // since A and a are different letters.
@@ -65,7 +65,7 @@ pub fn accepts_rule(weight: Weight, rule: Rule, query: Str) -> Bool {
 }
 
 // Keeps an exception if it matches in any weight that has it, since their groups may differ.
-pub fn kept_exceptions(weights: [Weight], among: [Dispensable], query: Str) -> List<Dispensable> {
+pub fn kept_exceptions(weights: [Weight], among: [ShortListRow], query: Str) -> List<ShortListRow> {
   claim every one in result { among.has(one) }
   claim if query.is_empty() and among.all(one => one.weight_indexes.size > 0) { result == among }
 

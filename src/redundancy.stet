@@ -1,11 +1,7 @@
 // Finds the exceptions that change nothing.
 import ./kerning { Amount, Pair, Rule, Weight }
 
-part marks, short_list
-
-pub data Redundant { rule: Rule, reason: Reason, mark: Mark }
-
-spec fn Redundant.marked(self) -> Marked { Marked { rule: @rule, mark: @mark } }
+part full_list, marks, short_list
 
 pub type Reason =
   | covers_no_pair
@@ -71,17 +67,6 @@ pub proof fn redundant_means_removable(before: Weight, removed: Rule, after: Wei
   }
 }
 
-pub fn redundant_exceptions(weight: Weight) -> List<Rule> {
-  claim every rule: Rule {
-    result.has(rule)
-      == (weight.rules.has(rule) and rule.letter_count() > 0 and changes_nothing(weight, rule))
-  }
-
-  claim result.all_distinct(rule => rule)
-
-  weight.rules.keys().filter(rule => rule.is_exception() and changes_nothing(weight, rule))
-}
-
 // True if `successor` would win for a pair that `rule` wins for now.
 spec fn takes_over(weight: Weight, rule: Rule, successor: Rule) -> Bool {
   any pair: Pair {
@@ -116,25 +101,4 @@ fn reason_for(weight: Weight, rule: Rule) -> Reason {
 
   successors = Set.of(governed.filter_map(pair => winner_without(weight, rule, pair))).keys()
   if successors.is_empty() { :zero_overrides_nothing } else { :repeats(successors) }
-}
-
-// Returns the weight's redundant exceptions, sorted by name.
-pub fn find(weight: Weight) -> List<Redundant> {
-  claim every rule: Rule {
-    result.any(found => found.rule == rule) == redundant_exceptions(weight).has(rule)
-  }
-
-  claim result.all_distinct(found => found.rule)
-  claim every found in result { found.reason.is_true_of(weight, found.rule) }
-
-  // A designer who heeds the marks changes no pair, and is never told to keep one for nothing.
-  claim are_safe_marks(weight, result.map(found => found.marked()))
-  claim are_kept_ones_needed(weight, result.map(found => found.marked()))
-
-  listed = with_marks([weight], redundant_exceptions(weight))
-  listed.map(one => Redundant {
-    rule: one.rule,
-    reason: reason_for(weight, one.rule),
-    mark: one.mark,
-  })
 }

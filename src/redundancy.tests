@@ -1,7 +1,7 @@
 import ./fixtures { SmallWeight, plain_spacing, plain_winner, rule_of, small_pairs, weight_of }
 
 fn reasons(rules: Str) -> List<(Text, Reason)> {
-  find(weight_of(rules)).map(found => ("{found.rule}", found.reason))
+  full_list([weight_of(rules)]).map(found => ("{found.rule}", found.reason))
 }
 
 test "an exception that repeats its group rule is redundant" {
@@ -43,7 +43,7 @@ test "an exception that never wins is redundant, whatever its amount" {
 test "a rule for two groups isn't an exception" { expect reasons("@T @o 0").is_empty() }
 
 test "of two exceptions that stand in for each other, one is marked to keep" {
-  found = find(weight_of("@T @v -80, T @v -50, T v -50"))
+  found = full_list([weight_of("@T @v -80, T @v -50, T v -50")])
   expect found.map(one => one.mark) == [:unmarked, :keep]
 }
 
@@ -51,7 +51,7 @@ test "an exception isn't marked for hiding one that goes too, whatever its lette
   letter = each("V", ".notdef", "1")
   var weight = weight_of("@T @v -50, @T v -70, Tcaron v 1, T v 2, {letter} @v -50, {letter} v -50")
   weight.first_groups.add("T", letter)
-  expect find(weight).map(one => one.mark is :keep) == [false, false, false]
+  expect full_list([weight]).map(one => one.mark is :keep) == [false, false, false]
 }
 
 fn without(take weight: Weight, removed: [Rule]) -> Weight {
@@ -64,7 +64,7 @@ fn is_same_without(weight: Weight, removed: [Rule]) -> Bool {
   small_pairs().all(pair => plain_spacing(after, pair) == plain_spacing(weight, pair))
 }
 
-fn expect_true_reason(weight: Weight, found: Redundant) {
+fn expect_true_reason(weight: Weight, found: FullListRow) {
   rule = found.rule
   after = without(weight, [rule])
   alone = without(weight, after.rules.keys())
@@ -85,7 +85,7 @@ fn expect_true_reason(weight: Weight, found: Redundant) {
 }
 
 fn expect_as_if_removed(weight: Weight) {
-  found = find(weight)
+  found = full_list([weight])
   for rule, _ in weight.rules {
     is_for_groups = rule.first is :group(_) and rule.second is :group(_)
     expect found.any(one => one.rule == rule)
@@ -145,7 +145,7 @@ test "a reason doesn't vary with the order of a group's letters" {
   light = weight_of(rules, "Light", seconds: "o odieresis")
   var bold = weight_of(rules, "Bold", seconds: "")
   for letter in ["odieresis", "o"] { bold.second_groups.add("o", letter) }
-  expect find(bold)[0].reason == same_as(["@T odieresis", "@T o"])
+  expect full_list([bold])[0].reason == same_as(["@T odieresis", "@T o"])
   expect short_rows([light, bold]) == [("T @o", [0, 1], same_as(["@T o", "@T odieresis"]))]
 }
 
@@ -164,8 +164,8 @@ fn in_name_order(reason: Reason) -> Reason {
 // that has it.
 fn expect_as_by_hand(weights: [Weight]) {
   var rows = Map<Rule, List<(Size, Reason)>>()
-  for at, weight in weights {
-    for one in find(weight) { rows.get_or_insert(one.rule, []).push((at, one.reason)) }
+  for one in full_list(weights) {
+    rows.get_or_insert(one.rule, []).push((one.weight_index, one.reason))
   }
 
   rows.retain((rule, own) => own.size == weights.count(weight => weight.rules.has(rule)))
@@ -198,7 +198,7 @@ fn short_marks(weights: [Weight]) -> List<Text> {
 
 test "the short list keeps an exception that hides one that another weight needs" {
   weights = fixtures.hiding_one_that_stays()
-  expect find(weights[0]).all(one => one.mark is not :keep)
+  expect full_list([weights[0]]).all(one => one.mark is not :keep)
   expect short_marks(weights) == ["T @v", "!T v"]
   expect short_marks(weights[..1]) == ["^@T v", "T @v", "T v"]
 }

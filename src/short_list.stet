@@ -2,7 +2,7 @@
 part of redundancy
 
 // An exception that's redundant in every weight that has it.
-pub data Dispensable {
+pub data ShortListRow {
   rule: Rule,
   weight_indexes: List<Size>,  // The weights that have it, in order.
   reason: Reason?,             // This is none if it varies by weight.
@@ -10,9 +10,9 @@ pub data Dispensable {
   mark: Mark,
 }
 
-spec fn Dispensable.marked(self) -> Marked { Marked { rule: @rule, mark: @mark } }
+spec fn ShortListRow.marked(self) -> Marked { Marked { rule: @rule, mark: @mark } }
 
-spec fn is_dispensable(weights: [Weight], rule: Rule) -> Bool {
+spec fn is_redundant_in_all(weights: [Weight], rule: Rule) -> Bool {
   rule.letter_count() > 0
     and any weight in weights { weight.rules.has(rule) }
     and every weight in weights {
@@ -45,48 +45,50 @@ spec fn is_common_reason(given: Reason?, weights: [Weight], rule: Rule) -> Bool 
   }
 }
 
-// Returns the family's dispensable exceptions, sorted by name.
-pub fn short_list(weights: [Weight]) -> List<Dispensable> {
+// Returns a row for each exception that's redundant in every weight that has it, sorted by name.
+pub fn short_list(weights: [Weight]) -> List<ShortListRow> {
   claim every rule: Rule {
-    result.any(one => one.rule == rule) == is_dispensable(weights, rule)
+    result.any(row => row.rule == rule) == is_redundant_in_all(weights, rule)
   }
 
-  claim result.all_distinct(one => one.rule)
-  claim every one in result { one.weight_indexes.size > 0 }
-  claim every one in result { are_weights_with(one.weight_indexes, weights, one.rule) }
-  claim every one in result { is_common_reason(one.reason, weights, one.rule) }
+  claim result.all_distinct(row => row.rule)
+  claim every row in result { row.weight_indexes.size > 0 }
+  claim every row in result { are_weights_with(row.weight_indexes, weights, row.rule) }
+  claim every row in result { is_common_reason(row.reason, weights, row.rule) }
 
   // A designer who deletes any one row from every weight changes no pair.
-  claim every one in result {
+  claim every row in result {
     every weight in weights {
       every after: Weight {
-        if is_removal(weight, one.rule, after) {
+        if is_removal(weight, row.rule, after) {
           every pair: Pair { after.spacing(pair) == weight.spacing(pair) }
         }
       }
     }
   } by {
-    removing_is_safe(weight, one.rule, after)
+    removing_is_safe(weight, row.rule, after)
   }
 
   // Nor does one who deletes several and heeds the marks.
-  claim every weight in weights { are_safe_marks(weight, result.map(one => one.marked())) }
+  claim every weight in weights { are_safe_marks(weight, result.map(row => row.marked())) }
 
-  listed = with_marks(weights, dispensable_exceptions(weights))
-  listed.map(one => Dispensable.new(weights, one))
+  listed = with_marks(weights, redundant_in_all(weights))
+  listed.map(one => ShortListRow.new(weights, one))
 }
 
-fn Dispensable.new(weights: [Weight], one: Marked) -> Dispensable {
+fn ShortListRow.new(weights: [Weight], one: Marked) -> ShortListRow {
   claim result.marked() == one and are_weights_with(result.weight_indexes, weights, one.rule)
-  claim if is_dispensable(weights, one.rule) { is_common_reason(result.reason, weights, one.rule) }
+  claim if is_redundant_in_all(weights, one.rule) {
+    is_common_reason(result.reason, weights, one.rule)
+  }
 
   weight_indexes = weights_with(weights, one.rule)
   reason = common_reason(weights, weight_indexes, one.rule)
-  Dispensable { rule: one.rule, weight_indexes, reason, mark: one.mark }
+  ShortListRow { rule: one.rule, weight_indexes, reason, mark: one.mark }
 }
 
-fn dispensable_exceptions(weights: [Weight]) -> List<Rule> {
-  claim every rule: Rule { result.has(rule) == is_dispensable(weights, rule) }
+fn redundant_in_all(weights: [Weight]) -> List<Rule> {
+  claim every rule: Rule { result.has(rule) == is_redundant_in_all(weights, rule) }
   claim result.all_distinct(rule => rule)
 
   var rules = Set<Rule>()
@@ -113,13 +115,13 @@ fn weights_with(weights: [Weight], rule: Rule) -> List<Size> {
 }
 
 fn common_reason(weights: [Weight], weight_indexes: [Size], rule: Rule) -> Reason? {
-  claim if are_weights_with(weight_indexes, weights, rule) and is_dispensable(weights, rule) {
+  claim if are_weights_with(weight_indexes, weights, rule) and is_redundant_in_all(weights, rule) {
     is_common_reason(result, weights, rule)
   }
 
   reasons = weight_indexes.map(at => reason_for(weights[at], rule))
   first = try reasons.first()
-  prove if are_weights_with(weight_indexes, weights, rule) and is_dispensable(weights, rule) {
+  prove if are_weights_with(weight_indexes, weights, rule) and is_redundant_in_all(weights, rule) {
     every n, at in weight_indexes { reasons[n].is_true_of(weights[at], rule) }
   }
 

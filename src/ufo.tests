@@ -349,7 +349,7 @@ test "an old-style name is proper after a prefix, and where no rule has it" {
   loaded = load(["A.ufo"])
   weight = loaded.weights[0]
   expect loaded.kerned.map(id => loaded.pair(id)) == [pair_of("T o")]
-  expect weight.spacing(pair_of("T o")) == 0.0 and redundancy.find(weight).is_empty()
+  expect weight.spacing(pair_of("T o")) == 0.0 and redundancy.full_list([weight]).is_empty()
 }
 
 test "what isn't UFO 3 is refused" {

@@ -72,10 +72,10 @@ fn lists(edit state: App, width: Size) {
   if state.tab is :redundant and not state.is_typing { switch_key(edit state) }
   ui.separator()
   state.selected = match state.rows.value {
-    :pairs([]) | :exceptions([]) | :short_list([]) | :causes([]) =>
+    :pairs([]) | :full_list([]) | :short_list([]) | :causes([]) =>
       return ui.text(why_empty(state), style: muted)
     :pairs(pairs) => pair_table.show("pairs", state, pairs, state.selected, width)
-    :exceptions(findings) => exception_table.show(state, findings, width)
+    :full_list(listed) => exception_table.show_full_list(state, listed, width)
     :short_list(listed) => exception_table.show_short_list(state, listed)
     :causes(listed) => cause_table.show(state, listed, width)
   }
@@ -106,7 +106,7 @@ fn quoted(chars: [Char]) -> Text { chars.map(char => "‘{char}’").join(" ") }
 fn row_count(state: App) -> Text {
   match state.rows.value {
     :pairs(pairs) => pairs.size.with_noun("pair", "pairs")
-    :exceptions(findings) => findings.size.with_noun("exception", "exceptions")
+    :full_list(listed) => listed.size.with_noun("exception", "exceptions")
     :short_list(listed) => listed.size.with_noun("exception", "exceptions")
     :causes(listed) => listed.size.with_noun("cause", "causes")
   }
