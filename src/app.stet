@@ -3,18 +3,9 @@ import ./causes { Cause }
 import ./family { Family, PairId }
 import ./filter
 import ./kerning { Pair, Rule, Weight }
+import ./lists { ListChoice, Rows, Tab }
 import ./redundancy { FullListRow, ShortListRow }
 import ./words
-
-const nothing_flips = "No pair is tightened in one weight and loosened in another."
-
-pub table Tab | key: Char | title: Str  | when_empty: Str {
-  pairs       | '1'       | "Pairs"     | "This family has no kerned pairs."
-  word        | '2'       | "Word"      | "Each pair of neighboring letters in the word will be listed here."
-  flips       | '3'       | "Flips"     | nothing_flips
-  redundant   | '4'       | "Redundant" | "No exception is redundant."
-  causes      | '5'       | "Causes"    | nothing_flips
-}
 
 // True if the exception governs this pair, or else governs none and covers this one.
 pub spec fn is_shown_by(exception: Rule, weight: Weight, pair: Pair) -> Bool {
@@ -40,54 +31,15 @@ pub spec fn opens_exception(
   }
 }
 
-pub type Rows =
-  | pairs(List<PairId>)
-  | full_list(List<FullListRow>)
-  | short_list(List<ShortListRow>)
-  | causes(List<Frozen<Cause>>)
-
-// A filter can only leave rows out. With no filter, the whole list is there.
-pub spec fn is_filtered<T: Exact>(listed: [T], whole: [T], query: Str) -> Bool {
-  if query.is_empty() {
-    listed == whole
-  } else {
-    every row in listed { whole.has(row) }
-  }
-}
-
-// This says nothing about which pairs a word has.
-pub spec fn Rows.is_list_for(
-  self,
-  tab: Tab,
-  wants_short_list: Bool,
-  within: Family,
-  full_list: [FullListRow],
-  query: Str,
-) -> Bool {
-  match tab {
-    :pairs => self is :pairs(ids) and if query.is_empty() { ids == within.kerned }
-    :word => self is :pairs(_)
-    :flips => self is :pairs(ids) and is_filtered(ids, within.flipping, query)
-    :redundant if wants_short_list => self is :short_list(listed)
-      and is_filtered(listed, redundancy.short_list(within.weights), query)
-    :redundant => self is :full_list(listed) and is_filtered(listed, full_list, query)
-    :causes => self is :causes(listed) and is_filtered(listed, causes.find(within), query)
-  }
-}
-
 // This is copied for each key, so whatever is large is Frozen.
 pub type App {
   pub readonly family: Frozen<Family>,
   full_list: Frozen<List<FullListRow>>,
   // These aren't found until their list is shown, so that they don't slow the start.
-  known_causes: Frozen<List<Frozen<Cause>>>? = none,
+  known_cause_list: Frozen<List<Frozen<Cause>>>? = none,
   known_short_list: Frozen<List<ShortListRow>>? = none,
-  pub readonly tab: Tab = :pairs,
-  // Which of its two lists Redundant shows.
-  pub readonly wants_short_list: Bool = false,
+  pub readonly choice: ListChoice = ListChoice {},
   pub readonly weight_index: Size = 0,
-  pub readonly query: Text = "",
-  pub readonly word: Text = "",
   // Keys go to the word on its tab, and to the filter's query on the others.
   pub is_typing: Bool = false,
   pub is_help_open: Bool = false,
@@ -100,11 +52,11 @@ pub type App {
 }
   claim @weight_index < @family.weights.size
   claim @full_list.value == redundancy.full_list(@family.weights)
-  claim if @known_causes is some(known) { known.value == causes.find(@family.value) }
+  claim if @known_cause_list is some(known) { known.value == causes.find(@family.value) }
   claim if @known_short_list is some(known) {
     known.value == redundancy.short_list(@family.weights)
   }
-  claim @rows.value.is_list_for(@tab, @wants_short_list, @family.value, @full_list.value, @query)
+  claim @rows.value.is_list_for(@choice, @family.value, @full_list.value)
   claim every page in @opened { page.is_true_of(@family.value) }
   claim if @opened.last() is some(page) { page.weight_index == @weight_index }
 
@@ -160,17 +112,17 @@ pub fn App.step_weight(edit self, step: Int) {
 pub fn App.choose_tab(edit self, tab: Tab) {
   @opened.clear()
   @opened_cause = none
-  if tab == @tab { return }
+  if tab == @choice.tab { return }
   @is_typing = false
-  @show_list(tab, @wants_short_list, @query, @word)
+  @show_list(ListChoice { ..@choice, tab })
 }
 
 pub fn App.switch_redundant_list(edit self) {
-  @show_list(@tab, not @wants_short_list, @query, @word)
+  @show_list(ListChoice { ..@choice, wants_short_list: not @choice.wants_short_list })
 }
 
 pub fn App.start_filter(edit self) {
-  @choose_tab(if @tab is :word { :pairs } else { @tab })
+  @choose_tab(if @choice.tab is :word { :pairs } else { @choice.tab })
   @is_typing = true
 }
 
@@ -180,43 +132,41 @@ pub fn App.start_word(edit self) {
 }
 
 pub fn App.set_word(edit self, word: Str) {
-  if word == @word { return }
-  @show_list(@tab, @wants_short_list, @query, word)
+  if word == @choice.word { return }
+  @show_list(ListChoice { ..@choice, word })
 }
 
 pub fn App.set_query(edit self, query: Str) {
-  if query == @query { return }
-  @show_list(@tab, @wants_short_list, query, @word)
+  if query == @choice.query { return }
+  @show_list(ListChoice { ..@choice, query })
 }
 
-fn App.show_list(edit self, tab: Tab, wants_short_list: Bool, take query: Text, take word: Text) {
-  @rows = Frozen.of(match tab {
+fn App.show_list(edit self, take choice: ListChoice) {
+  query = choice.query
+  @rows = Frozen.of(match choice.kind() {
     :pairs => :pairs(filter.look_up(@family.value, query))
-    :word => :pairs(words.pairs(@family.value, word))
+    :word => :pairs(words.pairs(@family.value, choice.word))
     :flips => :pairs(filter.pairs(@family.value, @family.flipping, query))
-    :redundant if wants_short_list => {
-      all = @whole_short_list()
-      :short_list(filter.kept_exceptions(@family.weights, all.value, query))
-    }
-    :redundant => :full_list(@full_list.filter(row => {
+    :full_list => :full_list(@full_list.filter(row => {
       filter.accepts_rule(@family.weights[row.weight_index], row.rule, query)
     }))
+    :short_list => {
+      whole = @whole_short_list()
+      :short_list(filter.kept_exceptions(@family.weights, whole.value, query))
+    }
     :causes => {
-      all = @all_causes()
-      :causes(filter.kept_causes(@family.value, all.value, query))
+      whole = @whole_cause_list()
+      :causes(filter.kept_causes(@family.value, whole.value, query))
     }
   })
 
-  @tab = tab
-  @wants_short_list = wants_short_list
-  @query = query
-  @word = word
+  @choice = choice
   @selected = 0
 }
 
-fn App.all_causes(edit self) -> Frozen<List<Frozen<Cause>>> {
-  found = @known_causes else Frozen.of(causes.find(@family.value))
-  @known_causes = found
+fn App.whole_cause_list(edit self) -> Frozen<List<Frozen<Cause>>> {
+  found = @known_cause_list else Frozen.of(causes.find(@family.value))
+  @known_cause_list = found
   found
 }
 

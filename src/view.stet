@@ -1,12 +1,13 @@
 // What the screen shows, and what each key does.
 import extra/term_ui as ui
 import extra/tui { Style }
-import ./app { App, Tab }
+import ./app { App }
 import ./cause_page
 import ./cause_table
 import ./exception_table
 import ./filter
 import ./help
+import ./lists { ListChoice, Tab }
 import ./pair_page
 import ./pair_table { muted, warning }
 import ./words
@@ -28,7 +29,7 @@ pub fn show(edit state: App) {
     } else if state.opened_cause is not none {
       ui.component("cause", () => cause_page.show(edit state, width))
     } else {
-      return lists(edit state, width)
+      return list_screen(edit state, width)
     }
 
     if ui.is_pressed(:escape, help: "back") { state.go_back() }
@@ -49,31 +50,31 @@ pub fn show(edit state: App) {
   if state.is_help_open { help.show(edit state.is_help_open) } else { ui.key_help() }
 }
 
-fn lists(edit state: App, width: Size) {
+fn list_screen(edit state: App, width: Size) {
   ui.row(gap: 1, () => {
     // These have no gap besides their own padding, so that the weight fits on a narrow screen.
     ui.row(() => for tab in Tab.all { tab_label(edit state, tab) })
 
     // The redundant exceptions of every weight are listed together.
-    if state.tab is :redundant { list_label(state) } else { weight_label(state) }
+    if state.choice.tab is :redundant { list_label(state) } else { weight_label(state) }
   })
 
   ui.row(gap: 1, () => {
-    if state.tab is :word {
-      state.set_word(input_line(edit state.is_typing, :word, state.word))
+    if state.choice.tab is :word {
+      state.set_word(input_line(edit state.is_typing, :word, state.choice.word))
     } else {
-      state.set_query(input_line(edit state.is_typing, :query, state.query))
+      state.set_query(input_line(edit state.is_typing, :query, state.choice.query))
     }
 
     ui.label(row_count(state), style: muted)
   })
 
-  if state.tab is :word { word_warnings(state) }
-  if state.tab is :redundant and not state.is_typing { switch_key(edit state) }
+  if state.choice.tab is :word { word_warnings(state) }
+  if state.choice.tab is :redundant and not state.is_typing { switch_key(edit state) }
   ui.separator()
   state.selected = match state.rows.value {
     :pairs([]) | :full_list([]) | :short_list([]) | :causes([]) =>
-      return ui.text(why_empty(state), style: muted)
+      return ui.text(why_empty(state.choice), style: muted)
     :pairs(pairs) => pair_table.show("pairs", state, pairs, state.selected, width)
     :full_list(listed) => exception_table.show_full_list(state, listed, width)
     :short_list(listed) => exception_table.show_short_list(state, listed)
@@ -84,18 +85,18 @@ fn lists(edit state: App, width: Size) {
 }
 
 fn switch_key(edit state: App) {
-  other = if state.wants_short_list { "full list" } else { "short list" }
+  other = if state.choice.wants_short_list { "full list" } else { "short list" }
   if ui.is_pressed(:char('a'), help: other) { state.switch_redundant_list() }
 }
 
 fn word_warnings(state: App) {
-  missing = words.missing_chars(state.family.value, state.word)
+  missing = words.missing_chars(state.family.value, state.choice.word)
   if not missing.is_empty() {
     ui.label("This family has no letter for {quoted(missing)}", style: warning)
   }
 
   // This one wraps, since nothing else shows which of the pairs can't be trusted.
-  disputed = words.disputed_chars(state.family.value, state.word)
+  disputed = words.disputed_chars(state.family.value, state.choice.word)
   if not disputed.is_empty() {
     ui.text("Weights differ on the letter for {quoted(disputed)}", style: warning)
   }
@@ -114,14 +115,19 @@ fn row_count(state: App) -> Text {
 
 fn tab_label(edit state: App, tab: Tab) {
   ui.row(() => {
-    is_current = tab == state.tab
+    is_current = tab == state.choice.tab
     ui.label(" {tab.key} {tab.title} ", style: Style { bold: is_current, reverse: is_current })
     if ui.is_clicked() { state.choose_tab(tab) }
   })
 }
 
 fn list_label(state: App) {
-  title = if state.wants_short_list { "Short list: whole family" } else { "Full list: by weight" }
+  title = if state.choice.wants_short_list {
+    "Short list: whole family"
+  } else {
+    "Full list: by weight"
+  }
+
   ui.label(title, align: :right, width: :fill)
 }
 
@@ -150,12 +156,8 @@ fn input_line(edit is_typing: Bool, input: Input, text: Str) -> Text {
   typed
 }
 
-fn why_empty(state: App) -> Str {
-  if state.rows.value is :short_list(_) and state.query.is_blank() {
-    return "No exception is redundant in every weight that has it."
-  }
-
-  if state.tab is :word or state.query.is_blank() { return state.tab.when_empty }
-  if filter.has_too_many_terms(state.query) { return "A filter is one name or two." }
+fn why_empty(choice: ListChoice) -> Str {
+  if choice.tab is :word or choice.query.is_blank() { return choice.kind().when_empty }
+  if filter.has_too_many_terms(choice.query) { return "A filter is one name or two." }
   "Nothing here matches the filter."
 }
