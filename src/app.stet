@@ -142,17 +142,15 @@ pub fn App.set_query(edit self, query: Str) {
 }
 
 fn App.show_list(edit self, take choice: ListChoice) {
-  query = choice.query
+  query = filter.read_query(choice.query)
   @rows = Frozen.of(match choice.kind() {
     :pairs => :pairs(filter.look_up(@family.value, query))
     :word => :pairs(words.pairs(@family.value, choice.word))
-    :flips => :pairs(filter.pairs(@family.value, @family.flipping, query))
-    :full_list => :full_list(@full_list.filter(row => {
-      filter.accepts_rule(@family.weights[row.weight_index], row.rule, query)
-    }))
+    :flips => :pairs(filter.kept_pairs(@family.value, @family.flipping, query))
+    :full_list => :full_list(filter.kept_in_full_list(@family.weights, @full_list.value, query))
     :short_list => {
       whole = @whole_short_list()
-      :short_list(filter.kept_exceptions(@family.weights, whole.value, query))
+      :short_list(filter.kept_in_short_list(@family.weights, whole.value, query))
     }
     :causes => {
       whole = @whole_cause_list()

@@ -158,6 +158,6 @@ fn input_line(edit is_typing: Bool, input: Input, text: Str) -> Text {
 
 fn why_empty(choice: ListChoice) -> Str {
   if choice.tab is :word or choice.query.is_blank() { return choice.kind().when_empty }
-  if filter.has_too_many_terms(choice.query) { return "A filter is one name or two." }
+  if filter.read_query(choice.query) is :too_many { return "A filter is one name or two." }
   "Nothing here matches the filter."
 }
