@@ -3,7 +3,8 @@ import extra/term_ui as ui
 import extra/tui { Style }
 import ./app { App }
 import ./cause_table
-import ./pair_table { muted }
+import ./pair_table
+import ./styles { muted }
 
 pub fn show(edit state: App, width: Size) {
   page = state.opened_cause else panic("a cause is open")

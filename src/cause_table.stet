@@ -2,10 +2,12 @@
 import unicode
 import extra/term_ui as ui
 import extra/tui { Run, Style }
+import ./amounts { amount_style, amount_text, fitted_amount }
 import ./app { App }
 import ./causes { Cause, Direction, Extreme, Reason }
 import ./kerning { Weight }
-import ./pair_table { amount_style, amount_text, fitted_amount, muted }
+import ./styles { muted }
+import ./weight_titles
 
 const swing_width = 7
 const min_width = 5  // for the titles Pairs and Strip
@@ -19,7 +21,7 @@ const spare_width = 5
 // Returns the selected row.
 pub fn show(state: App, listed: [Frozen<Cause>], screen_width: Size) -> Size {
   weights = state.family.weights
-  titles = pair_table.weight_titles(weights, screen_width)
+  titles = weight_titles.fitted(weights, screen_width)
   count_width = max(state.family.flipping.size.with_commas().size, min_width)
   strip_room = max(screen_width - width_beside_strip, screen_width / 4)
   strip_width = max(min(weights.size, strip_room), min_width)
@@ -93,13 +95,13 @@ fn describe(reason: Reason, weight_names: [Text]) -> Text {
 }
 
 // Cuts the names and not the words, which tell one kind of reason from another.
-fn fitted_reason(reason: Reason, weight_titles: [Text], width: Int) -> Text {
-  whole = describe(reason, weight_titles)
+fn fitted_reason(reason: Reason, titles: [Text], width: Int) -> Text {
+  whole = describe(reason, titles)
   if unicode.display_width(whole) <= width { return whole }
   match reason {
     :changes_sign(rule) =>
       unicode.truncate("{rule}", width - " changes sign".size) + " changes sign"
-    :lacks(at, rule) => "{unicode.truncate_start(weight_titles[at], width / 2)} lacks {rule}"
+    :lacks(at, rule) => "{unicode.truncate_start(titles[at], width / 2)} lacks {rule}"
     :groups_differ => whole
   }
 }

@@ -1,14 +1,16 @@
 // The two tables of redundant exceptions, each with the reason why it changes nothing.
 import extra/term_ui as ui
+import ./amounts { amount_style, fitted_amount }
 import ./app { App }
-import ./pair_table { amount_style, fitted_amount, muted, warning }
 import ./redundancy { FullListRow, Mark, Reason, ShortListRow }
+import ./styles { muted, warning }
+import ./weight_titles
 
 const amount_width = 6
 
 // Returns the selected row.
 pub fn show_full_list(state: App, listed: [FullListRow], screen_width: Size) -> Size {
-  titles = pair_table.weight_titles(state.family.weights, screen_width)
+  titles = weight_titles.fitted(state.family.weights, screen_width)
   columns = [
     ui.TableColumn { title: "", width: :fixed(1) },
     ui.TableColumn { title: "Weight", width: :fit },
@@ -64,12 +66,12 @@ fn explain_marks(others: Str, is_listed: fn(Mark) -> Bool) {
   }
 }
 
-fn full_cell(state: App, weight_titles: [Text], row: FullListRow, column: Size) {
+fn full_cell(state: App, titles: [Text], row: FullListRow, column: Size) {
   weight = state.family.weights[row.weight_index]
   amount = weight.rules[row.rule]
   match column {
     0 => ui.label(symbol(row.mark), style: warning)
-    1 => ui.label(weight_titles[row.weight_index])
+    1 => ui.label(titles[row.weight_index])
     2 => ui.label("{row.rule}")
     3 => ui.label(
       "{fitted_amount(amount, amount_width)} ",

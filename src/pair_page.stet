@@ -2,10 +2,13 @@
 // that it governs.
 import extra/term_ui as ui
 import extra/tui { Style }
+import ./amounts { amount_style, amount_text, fitted_amount }
 import ./app { App }
 import ./family
 import ./kerning { Pair, Rule, Weight }
-import ./pair_table { amount_style, amount_text, fitted_amount, muted, warning }
+import ./pair_table
+import ./styles { muted, warning }
+import ./weight_titles
 
 // What the page needs besides its weights, to show four rules or a few other pairs.
 const reserved_rows = 14
@@ -35,7 +38,7 @@ pub fn show(edit state: App, pair: Pair, width: Size, height: Size) {
 
 fn weight_table(edit state: App, pair: Pair, screen_width: Size, max_rows: Size) {
   weights = state.family.weights
-  titles = pair_table.weight_titles(weights, screen_width)
+  titles = weight_titles.fitted(weights, screen_width)
   height: ui.Length = :fixed(1 + min(weights.size, max_rows))
   chosen = ui.table_list(
     "weights",

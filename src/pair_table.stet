@@ -1,60 +1,23 @@
-// A table of pairs with their spacing in each weight, and how amounts and weights are shown.
+// A table of pairs with their spacing in each weight.
 import unicode
 import extra/term_ui as ui
-import extra/tui { Style }
+import ./amounts { amount_style, fitted_amount }
 import ./app { App }
 import ./family { PairId }
-import ./kerning { Amount, Pair, Weight }
-
-pub const muted = Style { dim: true }
-pub const warning = Style { color: :magenta, bold: true }
+import ./kerning { Pair, Weight }
+import ./styles { muted }
+import ./weight_titles
 
 const max_name_width = 28
 const min_rule_width = 18
 const min_weight_width = 7
 const column_gap = 1
 
-pub fn amount_text(amount: Amount) -> Text {
-  if amount == 0.0 { "0" } else if amount > 0.0 { "+{amount}" } else { "{amount}" }
-}
-
-// An amount that's too long for its column may only lose decimal places. Without its exponent or a
-// whole digit, it would read as another number.
-pub fn fitted_amount(amount: Amount, width: Int) -> Text {
-  text = amount_text(amount)
-  if text.size <= width { return text }
-
-  sign = if amount < 0.0 { "-" } else { "+" }
-  if text.contains("e-") { return "{sign}0.00…" }
-  (whole, _) = text.cut('.')
-  if text.contains("e") or whole.size >= width {
-    "{sign}####"
-  } else {
-    unicode.truncate(text, width)
-  }
-}
-
-pub fn amount_style(amount: Amount) -> Style {
-  Style { color: if amount < 0.0 { :cyan } else if amount > 0.0 { :yellow } else { :usual } }
-}
-
-// Returns what a table calls each weight. A name that's cut could look like another, so it gets the
-// weight's number, and keeps its end, where names differ most.
-pub fn weight_titles(weights: [Weight], screen_width: Size) -> List<Text> {
-  max_width = screen_width / 3
-  List.filled_by(weights.size, at => {
-    name = weights[at].name
-    if unicode.display_width(name) <= max_width { return name }
-    number = "#{at + 1}"
-    number + unicode.truncate_start(name, max_width - number.size)
-  })
-}
-
 // Returns the selected row. If the weights don't all fit, it shows those around the chosen one.
 pub fn show(name: Str, state: App, pairs: [PairId], selected: Size, screen_width: Size) -> Size {
   weights = state.family.weights
   name_width = min(screen_width / 6, max_name_width)
-  names = weight_titles(weights, screen_width)
+  names = weight_titles.fitted(weights, screen_width)
   longest_name = names.map(title => unicode.display_width(title)).max() else 0
   weight_width = max(longest_name + 1, min_weight_width)
   room = screen_width - 2 * (name_width + column_gap) - min_rule_width

@@ -9,7 +9,8 @@ import ./filter
 import ./help
 import ./lists { ListChoice, Tab }
 import ./pair_page
-import ./pair_table { muted, warning }
+import ./pair_table
+import ./styles { muted, warning }
 import ./words
 
 // The lines that the designer types on. `key` starts the typing.
