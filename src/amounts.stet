@@ -3,24 +3,29 @@ import unicode
 import extra/tui { Style }
 import ./kerning { Amount }
 
-pub fn amount_text(amount: Amount) -> Text {
-  if amount == 0.0 { "0" } else if amount > 0.0 { "+{amount}" } else { "{amount}" }
+const too_large = "####"
+
+pub fn amount_text(amount: Amount) -> Text { "{sign_of(amount)}{amount.abs()}" }
+
+pub fn fitted_amount(amount: Amount, width: Int) -> Text {
+  sign = sign_of(amount)
+  sign + fitted_digits(amount.abs(), width - sign.size)
 }
 
-// An amount that's too long for its column may only lose decimal places. Without its exponent or a
-// whole digit, it would read as another number.
-pub fn fitted_amount(amount: Amount, width: Int) -> Text {
-  text = amount_text(amount)
-  if text.size <= width { return text }
+fn sign_of(amount: Amount) -> Str {
+  if amount < 0.0 { "-" } else if amount > 0.0 { "+" } else { "" }
+}
 
-  sign = if amount < 0.0 { "-" } else { "+" }
-  if text.contains("e-") { return "{sign}0.00…" }
+// Writes a number that isn't negative, with no sign. One that's too long for its column may only
+// lose decimal places. Without its exponent or a whole digit, it would read as another number.
+pub fn fitted_digits(number: F64, width: Int) -> Text {
+  if not number.is_finite() { return too_large }
+
+  text = "{number}"
+  if text.size <= width { return text }
+  if text.contains("e-") { return "0.00…" }
   (whole, _) = text.cut('.')
-  if text.contains("e") or whole.size >= width {
-    "{sign}####"
-  } else {
-    unicode.truncate(text, width)
-  }
+  if text.contains("e") or whole.size >= width { too_large } else { unicode.truncate(text, width) }
 }
 
 pub fn amount_style(amount: Amount) -> Style {

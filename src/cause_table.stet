@@ -2,7 +2,7 @@
 import unicode
 import extra/term_ui as ui
 import extra/tui { Run, Style }
-import ./amounts { amount_style, amount_text, fitted_amount }
+import ./amounts { amount_style, amount_text, fitted_digits }
 import ./app { App }
 import ./causes { Cause, Direction, Extreme, Reason }
 import ./kerning { Weight }
@@ -43,7 +43,7 @@ pub fn show(state: App, listed: [Frozen<Cause>], screen_width: Size) -> Size {
     (row, column) => {
       cause = listed[row]
       match column {
-        0 => ui.label(swing_text(cause.flip.swing), align: :right)
+        0 => ui.label(fitted_digits(cause.flip.swing, swing_width), align: :right)
         1 => ui.label(cause.pairs.size.with_commas(), align: :right)
         2 => ui.label("{state.family.pair(cause.pairs[0])}")
         3 => strip_label(cause.flip.strip, state.weight_index, strip_width)
@@ -53,11 +53,6 @@ pub fn show(state: App, listed: [Frozen<Cause>], screen_width: Size) -> Size {
   )
   details(weights, listed[selected].value)
   selected
-}
-
-// A swing is written as an amount is, but it has no sign.
-fn swing_text(swing: F64) -> Text {
-  if swing.is_finite() { fitted_amount(swing, swing_width + 1).trim_prefix("+") } else { "####" }
 }
 
 // If the weights don't all fit, it shows those around the chosen one, and marks each end that's
@@ -82,26 +77,28 @@ fn mark(direction: Direction) -> Run {
   }
 }
 
-pub fn full_reason(cause: Cause, weights: [Weight]) -> Text {
-  describe(cause.flip.reason, weights.map(weight => weight.name))
-}
-
-fn describe(reason: Reason, weight_names: [Text]) -> Text {
+// Returns the name that a reason begins with, if it has one, and the rest of its wording.
+fn wording(reason: Reason, weight_names: [Text]) -> (Text, Text) {
   match reason {
-    :changes_sign(rule) => "{rule} changes sign"
-    :lacks(weight_index, rule) => "{weight_names[weight_index]} lacks {rule}"
-    :groups_differ => "groups differ"
+    :changes_sign(rule) => ("{rule}", " changes sign")
+    :lacks(weight_index, rule) => (weight_names[weight_index], " lacks {rule}")
+    :groups_differ => ("", "groups differ")
   }
 }
 
-// Cuts the names and not the words, which tell one kind of reason from another.
+pub fn full_reason(cause: Cause, weights: [Weight]) -> Text {
+  (name, rest) = wording(cause.flip.reason, weights.map(weight => weight.name))
+  name + rest
+}
+
+// Cuts the name and not the words, which tell one kind of reason from another.
 fn fitted_reason(reason: Reason, titles: [Text], width: Int) -> Text {
-  whole = describe(reason, titles)
+  (name, rest) = wording(reason, titles)
+  whole = name + rest
   if unicode.display_width(whole) <= width { return whole }
   match reason {
-    :changes_sign(rule) =>
-      unicode.truncate("{rule}", width - " changes sign".size) + " changes sign"
-    :lacks(at, rule) => "{unicode.truncate_start(titles[at], width / 2)} lacks {rule}"
+    :changes_sign(_) => unicode.truncate(name, width - rest.size) + rest
+    :lacks(_, _) => unicode.truncate_start(name, width / 2) + rest
     :groups_differ => whole
   }
 }
