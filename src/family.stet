@@ -29,7 +29,7 @@ pub fn PairId.pair(self, letters: [Text]) -> Pair {
 }
 
 // A letter that a weight has drawn, and the characters that it stands for there.
-pub data Glyph { name: Text, chars: List<Char> = [], weight_index: Size = 0 }
+pub data Glyph { name: Text, chars: List<Char>, weight_index: Size }
 
 // The lists of letters and pairs are sorted by name.
 pub type Family {

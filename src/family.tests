@@ -1,6 +1,6 @@
 import ./fixtures {
-  SmallWeight, all_pairs, plain_spacing, plain_winner, small_letters, weight_of, wide_letters,
-  wide_weights,
+  SmallWeight, all_pairs, glyph_of, plain_spacing, plain_winner, small_letters, weight_of,
+  wide_letters, wide_weights,
 }
 
 fn flipping_in(weights: [Str]) -> List<Text> {
@@ -22,7 +22,7 @@ test "only the winning rule gives a pair its direction" {
 }
 
 test "the letters come from the font, its groups and its rules" {
-  family = Family.new([weight_of("r y 5")], ["n", "T"].map(name => Glyph { name }))
+  family = Family.new([weight_of("r y 5")], ["n", "T"].map(name => glyph_of(name)))
   expect family.letters == ["T", "Tcaron", "c", "e", "n", "o", "r", "v", "y"]
   expect family.position("c") == 2 and family.position(each("", "d", "z")) is none
 }

@@ -1,5 +1,7 @@
-// Short ways to write kerning in a test.
+// Short ways to write kerning in a test, weights to generate, and the plain models that tests
+// share.
 import random { Rng }
+import ./family { Glyph }
 import ./groups { Groups, Side }
 import ./kerning { Pair, Rule, Weight }
 
@@ -17,6 +19,11 @@ pub fn pair_of(text: Str) -> Pair {
 pub fn rule_of(text: Str) -> Rule {
   names = pair_of(text)
   Rule { first: side(names.first), second: side(names.second) }
+}
+
+// A glyph that the first weight draws, for each of these characters.
+pub fn glyph_of(name: Str, chars: Str = "") -> Glyph {
+  Glyph { name, chars: chars.char_list(), weight_index: 0 }
 }
 
 // Reads groups such as "T Tcaron, f". Each is called by its first letter.

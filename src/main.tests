@@ -3,8 +3,7 @@ import file_details
 import sockets { FakeSignals }
 import system { FakeDisk, FakeEnv, FakeLog, FakeStdin, FakeStdout }
 import unix { FakeTerminal }
-import ./family { Glyph }
-import ./fixtures { weight_of }
+import ./fixtures { glyph_of, weight_of }
 import ./ufo_writer {
   glyph_entry, group_entry, rule_entry, write_file, write_glyphs, write_light_and_bold, write_plist,
   write_sample, write_ufo, write_weight,
@@ -72,7 +71,7 @@ test "a glyph's Unicode value has to be given, and has to be a character" {
     ("<unicode/>", "expected a hex attribute"),
   )
   write_light_and_bold()
-  write_glyphs("fonts/Light.ufo", [Glyph { name: "T" }])
+  write_glyphs("fonts/Light.ufo", [glyph_of("T")])
   write_file("fonts/Light.ufo/glyphs/T.glif", "<glyph>{element}</glyph>")
   Env.arguments = ["fonts"]
   expect main() == 1 and Log.lines == ["kerning: fonts/Light.ufo/glyphs/T.glif:1: {message}"]

@@ -1,5 +1,6 @@
-import ./family { Glyph }
-import ./fixtures { SmallWeight, plain_others, plain_winner, small_letters, small_pairs, weight_of }
+import ./fixtures {
+  SmallWeight, glyph_of, plain_others, plain_winner, small_letters, small_pairs, weight_of,
+}
 import ./screens { app_of, down, escape, left, right, rows_after, shows }
 
 test "an opened pair shows the winner in each weight, and what it overrides" {
@@ -37,7 +38,7 @@ test "an opened pair counts and lists each other pair that its rule wins for" (
   choice: u8,
 ) {
   weights = smalls.map(small => small.build())
-  state = app_of(weights, small_letters.map(name => Glyph { name }))
+  state = app_of(weights, small_letters.map(name => glyph_of(name)))
   pair = small_pairs()[choice % small_pairs().size]
   for steps, weight in weights {
     rows = rows_after("/{pair}\r\r{right.repeat(steps)}", state)

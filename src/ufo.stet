@@ -54,13 +54,9 @@ fn read_weight(folder: Path, name: Str) -> Weight {
       or every rule, _ in result.rules { rule.letter_count() == 2 }
   }
 
-  var weight = Weight { name }, has_groups_file = false
-  read_plist(groups_file(folder), top => {
-    has_groups_file = true
-    add_groups(edit weight, top)
-  })
-
-  read_plist("{folder}/kerning.plist", top => add_rules(edit weight, top))
+  var weight = Weight { name }
+  has_groups_file = read_optional_plist(groups_file(folder), top => add_groups(edit weight, top))
+  _ = read_optional_plist("{folder}/kerning.plist", top => add_rules(edit weight, top))
   if not has_groups_file and weight.rules.any((rule, _) => rule.names_group()) {
     reason = "is missing, but the kerning names groups"
     fail Unusable { message: "{groups_file(folder).display()}: {reason}" }
@@ -140,7 +136,7 @@ fn read_font(folder: Path) -> Font {
   })
 
   var font = Font { folder }
-  read_plist("{folder}/fontinfo.plist", info => {
+  _ = read_optional_plist("{folder}/fontinfo.plist", info => {
     if plist.lookup(info, "styleName") is some(name) { font.style_name = plist.string(name).trim() }
     if plist.lookup(info, "openTypeOS2WeightClass") is some(class) {
       font.weight_class = plist.number(class)
@@ -200,12 +196,15 @@ fn read_xml(path: Path, handle: fn(Element) fails xml_tree.Invalid) {
   }
 }
 
-// A UFO leaves out a file that would be empty, so a missing one isn't a failure. But a link to a
-// file that's gone is.
-fn read_plist(path: Path, handle: fn(Element) fails xml_tree.Invalid) {
+// Returns whether the file was there. A UFO leaves out a file that would be empty, so a missing one
+// isn't a failure. But a link to a file that's gone is.
+fn read_optional_plist(path: Path, handle: fn(Element) fails xml_tree.Invalid) -> Bool {
   read_xml(path, root => handle(plist.top(root))) catch io.Error(problem) {
-    if problem.reason is not :missing or io.exists(path) { fail problem }
+    if problem.reason is :missing and not io.exists(path) { return false }
+    fail problem
   }
+
+  true
 }
 
 // Each glyph has a file of its own, which contents.plist names.
@@ -263,9 +262,11 @@ fn add_rules(edit weight: Weight, top: Element) {
 
   for row in plist.dict(top) {
     first = read_side(row, first_prefix, second_prefix)
-    for cell in plist.dict(row.value) {
+    for at, cell in plist.dict(row.value) {
       second = read_side(cell, second_prefix, first_prefix)
-      check_not_old_group(row)
+
+      // A row with no cells makes no rule, so its name is only checked once it has one.
+      if at == 0 { check_not_old_group(row) }
       check_not_old_group(cell)
       weight.rules[Rule { first, second }] = plist.number(cell.value)
     }

@@ -1,7 +1,7 @@
 import file_details
 import system { FakeDisk }
 import ./causes
-import ./fixtures { pair_of, rule_of, weight_of, wide_weights }
+import ./fixtures { glyph_of, pair_of, rule_of, weight_of, wide_weights }
 import ./redundancy
 import ./ufo_writer {
   glyph_entry, group_entry, info_entries, rule_entry, write_file, write_glyphs,
@@ -426,7 +426,7 @@ test "a file that can't be opened stops the load, whichever it is" {
 }
 
 test "a link that stays in its folder isn't blamed for the permissions of what it leads to" {
-  write_glyphs("fonts/A.ufo", [Glyph { name: "a" }])
+  write_glyphs("fonts/A.ufo", [glyph_of("a")])
   font: Path = "/here/fonts/A.ufo"
   part: Path = each(font, "{font}/metainfo.plist", "{font}/glyphs", "{font}/glyphs/a.glif")
   moved: Path = "{part}.moved"
@@ -453,21 +453,19 @@ fn typed_letter(within: Family, char: Char) -> Text? {
 }
 
 test "a letter can be typed though only a later weight gives it a Unicode value" {
-  write_glyphs("fonts/A.ufo", [Glyph { name: "Te-cy" }])
-  write_glyphs("fonts/B.ufo", [Glyph { name: "Te-cy", chars: ['\u{422}'] }])
+  write_glyphs("fonts/A.ufo", [glyph_of("Te-cy")])
+  write_glyphs("fonts/B.ufo", [glyph_of("Te-cy", "\u{422}")])
   expect typed_letter(load(["fonts"]), '\u{422}') == "Te-cy"
 }
 
 test "a letter that shares its Unicode value doesn't go by its name" {
-  write_glyphs("A.ufo", ["Alpha", "A"].map(name => Glyph { name, chars: ['\u{391}'] }))
+  write_glyphs("A.ufo", ["Alpha", "A"].map(name => glyph_of(name, "\u{391}")))
   expect typed_letter(load(["A.ufo"]), 'A') is none
 }
 
 test "each Unicode value counts, whichever weight gives it and whichever letters share it" {
   var drawn = List<Glyph>()
-  for name in ["a", "b", "a", "b"] {
-    drawn.push(Glyph { name, chars: each("", "a", "b", "ba").char_list() })
-  }
+  for name in ["a", "b", "a", "b"] { drawn.push(glyph_of(name, each("", "a", "b", "ba"))) }
 
   write_glyphs("fonts/A.ufo", drawn[..2])
   write_glyphs("fonts/B.ufo", drawn[2..])
@@ -491,7 +489,7 @@ test "a link to a glyphs folder that's gone isn't taken for no glyphs" {
 }
 
 test "glyphs that are damaged in any part are refused, and the message says where" {
-  write_glyphs("A.ufo", [Glyph { name: "a", chars: ['a'] }])
+  write_glyphs("A.ufo", [glyph_of("a", "a")])
   (contents, glif) = ("A.ufo/glyphs/contents.plist", "A.ufo/glyphs/a.glif")
   match each(0..3) {
     0 => _ = Fs.files.swap_remove(each(contents, glif))
@@ -527,7 +525,7 @@ test "a blank name is refused, wherever a letter or a group is named" {
     ("kerning", rule_entry("T", each("", "public.kern2.") + blank, "1")),
     ("glyphs/contents", glyph_entry(blank, "T.glif")),
   )
-  write_glyphs("A.ufo", [Glyph { name: "T" }])
+  write_glyphs("A.ufo", [glyph_of("T")])
   write_plist("A.ufo/{file}.plist", entries)
   expect refusal("A.ufo") == "A.ufo/{file}.plist:2: a name is blank"
 }

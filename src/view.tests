@@ -1,6 +1,6 @@
 import system { FakeDisk }
 import ./family { Glyph }
-import ./fixtures { plain_others, weight_of }
+import ./fixtures { glyph_of, plain_others, weight_of }
 import ./screens {
   app_of, down, end, escape, frame_after, home, render, right, rows_after, sample_app, shows,
   table_of, two_weights,
@@ -70,8 +70,6 @@ fn write_font(name: Str, glyphs: [Glyph], amount: Int) {
   write_weight("fonts/{name}.ufo", weight_of("T {glyphs[glyphs.size - 1].name} {amount}", name))
   write_glyphs("fonts/{name}.ufo", glyphs)
 }
-
-fn glyph_of(name: Str, chars: Str) -> Glyph { Glyph { name, chars: chars.char_list() } }
 
 fn load_fonts(names: [Str]) -> App {
   var folders = List<Path>()

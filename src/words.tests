@@ -1,6 +1,6 @@
-import ./family { Glyph }
+import ./fixtures { glyph_of }
 
-fn named(names: Str) -> Family { Family.new([], names.words().map(name => Glyph { name })) }
+fn named(names: Str) -> Family { Family.new([], names.words().map(name => glyph_of(name))) }
 
 fn spelled(within: Family, word: Str) -> Text {
   pairs(within, word).map(id => "{within.pair(id)}").join(", ")
@@ -46,17 +46,17 @@ test "a usual name ranks below a Unicode value and the character itself, and abo
   for (typed, usual) in signs_and_comma_accents() {
     char = typed.char_list()[0]
     ranked = [
-      Glyph { name: "other", chars: [char] },
-      Glyph { name: typed },
-      Glyph { name: usual },
-      Glyph { name: "uni{Int(char).hex(4).upper_ascii()}" },
+      glyph_of("other", "{char}"),
+      glyph_of(typed),
+      glyph_of(usual),
+      glyph_of("uni{Int(char).hex(4).upper_ascii()}"),
     ]
 
     for at, best in ranked {
       expect spelled(Family.new([], ranked[at..]), typed + typed) == "{best.name} {best.name}"
     }
 
-    expect missing_chars(Family.new([], [Glyph { name: usual, chars: ['x'] }]), typed) == [char]
+    expect missing_chars(Family.new([], [glyph_of(usual, "x")]), typed) == [char]
   }
 }
 
@@ -66,14 +66,7 @@ test "a comma accent can still be called a cedilla, but a cedilla isn't taken fo
 }
 
 test "the font's Unicode values beat its names" {
-  letters = Family.new(
-    [],
-    [
-      Glyph { name: "a" },
-      Glyph { name: "a.alt", chars: ['a'] },
-      Glyph { name: "b", chars: ['\u{2126}'] },
-    ],
-  )
+  letters = Family.new([], [glyph_of("a"), glyph_of("a.alt", "a"), glyph_of("b", "\u{2126}")])
   expect spelled(letters, "a\u{2126}") == "a.alt b"
   expect missing_chars(letters, "ab") == ['b']
 }
@@ -97,7 +90,7 @@ test "a family that has just a word's characters spells it as it was typed" (cho
   // them.
   chars = "aé\u{301}\u{323}\u{344}\u{2126}\u{9df}\u{9be}\u{fb2a}\u{5b8}\u{1100}\u{1161}".char_list()
   typed = choices.first_items(8).map(choice => chars[choice % chars.size])
-  letters = Family.new([], typed.map(char => Glyph { name: "{char}", chars: [char] }))
+  letters = Family.new([], typed.map(char => glyph_of("{char}", "{char}")))
   word = typed.map(char => "{char}").join("")
   expect missing_chars(letters, word).is_empty()
   expect spelled(letters, word)
