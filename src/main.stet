@@ -8,6 +8,7 @@ import system
 import terminal
 import extra/term_ui as ui
 import ./app { App }
+import ./loading
 import ./ufo
 import ./view
 
@@ -41,7 +42,7 @@ fn run_on_screen(edit app: App) -> ui.Ending {
 
 fn main() -> u8 {
   options = cli.read<Options>("kerning") catch e { return cli.report(e) }
-  family = ufo.load(options.sources.map(source => source.path())) catch e {
+  family = loading.load(options.sources.map(source => source.path())) catch e {
     message = match e {
       io.Error(problem) => problem.unquoted()
       ufo.Unusable(problem) => problem.message

@@ -5,7 +5,7 @@ import ./app { App }
 import ./family { Family, Glyph }
 import ./fixtures { weight_of }
 import ./kerning { Weight }
-import ./ufo
+import ./loading
 import ./ufo_writer
 import ./view
 
@@ -26,7 +26,7 @@ pub fn app_of(take weights: List<Weight>, drawn: [Glyph] = []) -> App {
 // The test needs a FakeDisk.
 pub fn sample_app(source: Path = "sample") -> App {
   ufo_writer.write_sample()
-  App.new(ufo.load([source]))
+  App.new(loading.load([source]))
 }
 
 pub fn two_weights() -> App {

@@ -1,7 +1,7 @@
-// Loads a family from UFO 3 folders, each of which is one weight.
+// Reads the files of a UFO 3 folder, which is one weight.
 import io
 import scan
-import ./family { Family, Glyph }
+import ./family { Glyph }
 import ./groups { Groups, Side }
 import ./kerning { Rule, Weight }
 import ./plist
@@ -16,114 +16,16 @@ const regular_weight_class = 400.0
 
 pub data Unusable { message: Text }
 
-type Font { folder: Path, style_name: Text? = none, weight_class: F64 = regular_weight_class }
+pub data Font { folder: Path, style_name: Text? = none, weight_class: F64 = regular_weight_class }
 
-spec fn has_no_false_group(weight: Weight) -> Bool {
+pub spec fn has_no_false_group(weight: Weight) -> Bool {
   every rule, _ in weight.rules {
     rule.first.is_what_it_looks_like() and rule.second.is_what_it_looks_like()
   }
 }
 
-// Each of `sources` is a UFO, or a folder of them.
-pub fn load(sources: [Path]) -> Family {
-  claim if succeeds {
-    every weight in result.weights { has_no_false_group(weight) }
-  }
-
-  var fonts = List<Font>()
-  for source in sources { fonts.append(find_fonts(source)) }
-
-  var weights = List<Weight>(), drawn = List<Glyph>()
-  names = titles(fonts)
-  for at, font in fonts {
-    weights.push(read_weight(font.folder, names[at]))
-    add_glyphs(edit drawn, at, "{font.folder}/glyphs")
-  }
-
-  Family.new(weights, drawn)
-}
-
-fn groups_file(folder: Path) -> Path { "{folder}/groups.plist" }
-
-fn read_weight(folder: Path, name: Str) -> Weight {
-  claim if succeeds { has_no_false_group(result) }
-
-  // Without its groups, a rule would cover nothing, and exceptions to it would look redundant.
-  claim if succeeds {
-    any io.read_text(path, _) returned _ { identical(path, groups_file(folder)) }
-      or every rule, _ in result.rules { rule.letter_count() == 2 }
-  }
-
-  var weight = Weight { name }
-  has_groups_file = read_optional_plist(groups_file(folder), top => add_groups(edit weight, top))
-  _ = read_optional_plist("{folder}/kerning.plist", top => add_rules(edit weight, top))
-  if not has_groups_file and weight.rules.any((rule, _) => rule.names_group()) {
-    reason = "is missing, but the kerning names groups"
-    fail Unusable { message: "{groups_file(folder).display()}: {reason}" }
-  }
-
-  weight
-}
-
-// Returns the rest of the name, if it has this ending in any case.
-fn strip_ending(name: Str, ending: Str) -> Str? {
-  if name.lower_ascii().ends_with(ending) { name[..name.size - ending.size] } else { none }
-}
-
-// Returns the rest of the name, if it ends as a zip's does.
-fn zip_stem(name: Str) -> Str? { strip_ending(name, ".ufoz") else strip_ending(name, ".zip") }
-
-fn is_backup(stem: Str, weight_folders: [Text]) -> Bool {
-  weight_folders.any(folder => folder == stem or strip_ending(folder, ".ufo") == stem)
-}
-
-fn zipped(file: Path) -> Unusable {
-  advice = "unzip it, or name just the weights that you want"
-  Unusable { message: "{file.display()}: is zipped, so {advice}" }
-}
-
-fn find_fonts(source: Path) -> List<Font> {
-  names = io.list_names(source).filter(name => not name.starts_with(".")) catch problem {
-    if problem.reason is :not_folder and zip_stem(source.display()) is not none {
-      fail zipped(source)
-    }
-
-    fail problem
-  }
-
-  if names.has("metainfo.plist") { return [read_font(source)] }
-
-  weight_folders = names.filter(name => is_weight(source, name))
-  var fonts = List<Font>()
-  for name in names {
-    path: Path = "{source}/{name}"
-    if weight_folders.has(name) {
-      fonts.push(read_font(path))
-    } else if zip_stem(name) is some(stem) and not is_backup(stem, weight_folders) {
-      if io.stat_no_follow(path)?.kind != :folder { fail zipped(path) }
-    }
-  }
-
-  if fonts.is_empty() {
-    fail Unusable { message: "{source.display()}: has no metainfo.plist, and no .ufo folders" }
-  }
-
-  fonts.sort_by(font => font.weight_class)
-  fonts
-}
-
-// A .ufo counts even with no metainfo.plist, so that a damaged one is refused.
-fn is_weight(source: Path, name: Str) -> Bool {
-  if strip_ending(name, ".ufo") is not none { return true }
-
-  // What can't be looked into is skipped, but a failing disk mustn't hide a weight. A link that
-  // leads out is denied, and a loop of links is invalid.
-  io.exists("{source}/{name}/metainfo.plist") catch io.Error { reason: :denied | :invalid, .. } {
-    false
-  }
-}
-
-fn read_font(folder: Path) -> Font {
+// Reads just what it takes to accept the UFO, and to name it and sort it among others.
+pub fn read_font(folder: Path) -> Font {
   check_link(folder)
 
   // Earlier versions mark their groups differently, and those would be taken for letters.
@@ -146,93 +48,26 @@ fn read_font(folder: Path) -> Font {
   font
 }
 
-fn Font.folder_name(self) -> Text {
-  name = @folder.name() else return @folder.display()
-  name.bytes.utf8_lossy().trim_suffix(".ufo")
-}
+fn groups_file(folder: Path) -> Path { "{folder}/groups.plist" }
 
-// One font's style name may be another's folder name, and then only their paths tell them apart.
-fn titles(fonts: [Font]) -> List<Text> {
-  short = fonts.map(font => font.short_title(fonts))
-  if Set.of(short).size == fonts.size { short } else { fonts.map(font => font.folder.display()) }
-}
+pub fn read_weight(folder: Path, name: Str) -> Weight {
+  claim if succeeds { has_no_false_group(result) }
 
-// Returns the style's name, or else the folder's, if that isn't shared.
-fn Font.short_title(self, fonts: [Font]) -> Text {
-  if @style_name is some(name)
-      and not name.is_empty()
-      and fonts.count(font => font.style_name == name) == 1 {
-    return name
+  // Without its groups, a rule would cover nothing, and exceptions to it would look redundant.
+  claim if succeeds {
+    any io.read_text(path, _) returned _ { identical(path, groups_file(folder)) }
+      or every rule, _ in result.rules { rule.letter_count() == 2 }
   }
 
-  if fonts.count(font => font.folder_name() == @folder_name()) == 1 {
-    @folder_name()
-  } else {
-    @folder.display()
-  }
-}
-
-// The runtime denies a link that leads out of its folder, just as if it lacked permission. But a
-// file's own permissions don't stop a stat, so that tells the two apart, unless the link goes
-// through a folder that can't be entered. Any other trouble is left for the read to report.
-fn check_link(path: Path) {
-  _ = io.stat(path) catch problem {
-    if problem.reason is :denied and io.stat_no_follow(path)?.kind == :link {
-      reason = "a link isn't followed out of its folder, so put a copy in its place"
-      fail Unusable { message: "{path.display()}: {reason}" }
-    }
-  }
-}
-
-fn read_xml(path: Path, handle: fn(Element) fails xml_tree.Invalid) {
-  source = io.read_text(path) catch problem {
-    check_link(path)
-    fail problem
+  var weight = Weight { name }
+  has_groups_file = read_optional_plist(groups_file(folder), top => add_groups(edit weight, top))
+  _ = read_optional_plist("{folder}/kerning.plist", top => add_rules(edit weight, top))
+  if not has_groups_file and weight.rules.any((rule, _) => rule.names_group()) {
+    reason = "is missing, but the kerning names groups"
+    fail Unusable { message: "{groups_file(folder).display()}: {reason}" }
   }
 
-  handle(xml_tree.parse(source)) catch problem {
-    line = scan.position(source, problem.offset).line
-    fail Unusable { message: "{path.display()}:{line}: {problem.message}" }
-  }
-}
-
-// Returns whether the file was there. A UFO leaves out a file that would be empty, so a missing one
-// isn't a failure. But a link to a file that's gone is.
-fn read_optional_plist(path: Path, handle: fn(Element) fails xml_tree.Invalid) -> Bool {
-  read_xml(path, root => handle(plist.top(root))) catch io.Error(problem) {
-    if problem.reason is :missing and not io.exists(path) { return false }
-    fail problem
-  }
-
-  true
-}
-
-// Each glyph has a file of its own, which contents.plist names.
-fn add_glyphs(edit drawn: List<Glyph>, weight_index: Size, folder: Path) {
-  if not io.exists(folder) { return }
-  check_link(folder)
-
-  var files = Map<Text, Path>()
-  read_xml("{folder}/contents.plist", root => {
-    for entry in plist.dict(plist.top(root)) {
-      check_name(entry.key, entry.value)
-      file: Path = "{folder}/{plist.string(entry.value)}"
-      if not file.is_valid() { fail entry.value.invalid("expected the name of a file") }
-      files[entry.key] = file
-    }
-  })
-
-  for name, file in files {
-    read_xml(file, root => drawn.push(Glyph { name, chars: chars_of(root), weight_index }))
-  }
-}
-
-fn chars_of(glyph: Element) -> List<Char> {
-  if glyph.name != "glyph" { fail glyph.invalid("expected <glyph>") }
-  glyph.children.filter(child => child.name == "unicode").map(child => {
-    digits = child.attribute("hex") else fail child.invalid("expected a hex attribute")
-    xml_tree.char_from_digits(digits, 16) else fail child.invalid("{digits} isn't a character")
-  })
+  weight
 }
 
 // Groups with other names have nothing to do with kerning.
@@ -290,6 +125,70 @@ fn check_not_old_group(entry: plist.Entry) {
   }
 }
 
+// Each glyph has a file of its own, which contents.plist names.
+pub fn add_glyphs(edit drawn: List<Glyph>, weight_index: Size, ufo_folder: Path) {
+  folder: Path = "{ufo_folder}/glyphs"
+  if not io.exists(folder) { return }
+  check_link(folder)
+
+  var files = Map<Text, Path>()
+  read_xml("{folder}/contents.plist", root => {
+    for entry in plist.dict(plist.top(root)) {
+      check_name(entry.key, entry.value)
+      file: Path = "{folder}/{plist.string(entry.value)}"
+      if not file.is_valid() { fail entry.value.invalid("expected the name of a file") }
+      files[entry.key] = file
+    }
+  })
+
+  for name, file in files {
+    read_xml(file, root => drawn.push(Glyph { name, chars: chars_of(root), weight_index }))
+  }
+}
+
+fn chars_of(glyph: Element) -> List<Char> {
+  if glyph.name != "glyph" { fail glyph.invalid("expected <glyph>") }
+  glyph.children.filter(child => child.name == "unicode").map(child => {
+    digits = child.attribute("hex") else fail child.invalid("expected a hex attribute")
+    xml_tree.char_from_digits(digits, 16) else fail child.invalid("{digits} isn't a character")
+  })
+}
+
 fn check_name(name: Str, place: Element) {
   if name.is_blank() { fail place.invalid("a name is blank") }
+}
+
+// The runtime denies a link that leads out of its folder, just as if it lacked permission. But a
+// file's own permissions don't stop a stat, so that tells the two apart, unless the link goes
+// through a folder that can't be entered. Any other trouble is left for the read to report.
+fn check_link(path: Path) {
+  _ = io.stat(path) catch problem {
+    if problem.reason is :denied and io.stat_no_follow(path)?.kind == :link {
+      reason = "a link isn't followed out of its folder, so put a copy in its place"
+      fail Unusable { message: "{path.display()}: {reason}" }
+    }
+  }
+}
+
+fn read_xml(path: Path, handle: fn(Element) fails xml_tree.Invalid) {
+  source = io.read_text(path) catch problem {
+    check_link(path)
+    fail problem
+  }
+
+  handle(xml_tree.parse(source)) catch problem {
+    line = scan.position(source, problem.offset).line
+    fail Unusable { message: "{path.display()}:{line}: {problem.message}" }
+  }
+}
+
+// Returns whether the file was there. A UFO leaves out a file that would be empty, so a missing one
+// isn't a failure. But a link to a file that's gone is.
+fn read_optional_plist(path: Path, handle: fn(Element) fails xml_tree.Invalid) -> Bool {
+  read_xml(path, root => handle(plist.top(root))) catch io.Error(problem) {
+    if problem.reason is :missing and not io.exists(path) { return false }
+    fail problem
+  }
+
+  true
 }

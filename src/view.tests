@@ -1,11 +1,11 @@
 import system { FakeDisk }
 import ./family { Glyph }
 import ./fixtures { glyph_of, plain_others, weight_of }
+import ./loading
 import ./screens {
   app_of, down, end, escape, frame_after, home, render, right, rows_after, sample_app, shows,
   table_of, two_weights,
 }
-import ./ufo
 import ./ufo_writer { write_glyphs, write_light_and_bold, write_weight }
 
 with Fs, Disk, FileInfo, FileControl = FakeDisk.new()
@@ -74,7 +74,7 @@ fn write_font(name: Str, glyphs: [Glyph], amount: Int) {
 fn load_fonts(names: [Str]) -> App {
   var folders = List<Path>()
   for name in names { folders.push("fonts/{name}.ufo") }
-  App.new(ufo.load(folders))
+  App.new(loading.load(folders))
 }
 
 test "a word warns if weights give one of its characters to different letters" {
