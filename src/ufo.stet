@@ -98,6 +98,8 @@ fn add_rules(edit weight: Weight, top: Element) {
   for row in plist.dict(top) {
     first = read_side(row, first_prefix, second_prefix)
     for at, cell in plist.dict(row.value) {
+      invariant at == 0 or first.is_what_it_looks_like()
+
       second = read_side(cell, second_prefix, first_prefix)
 
       // A row with no cells makes no rule, so its name is only checked once it has one.
