@@ -86,9 +86,9 @@ fn with_marks(weights: [Weight], exceptions: [Rule]) -> List<Marked> {
 
 fn mark_for(weights: [Weight], tidy: [Weight], rule: Rule) -> Mark {
   claim (result is :keep) == any weight in tidy { weight.rules.has(rule) }
-  claim if result is :unmarked and tidy.size == weights.size {
-    every at, weight in weights {
-      if weight.rules.get(rule) is some(amount) { is_idle(tidy[at], rule, amount) }
+  claim if result is not :keep and tidy.size == weights.size {
+    (result is :remove_first) == any at, weight in weights {
+      weight.rules.get(rule) is some(amount) and not is_idle(tidy[at], rule, amount)
     }
   }
 

@@ -1,4 +1,4 @@
-// Finds the exceptions that change nothing.
+// Says whether an exception changes nothing, and why. Its parts list and mark such exceptions.
 import ./kerning { Amount, Pair, Rule, Weight }
 
 part full_list, marks, short_list
