@@ -41,8 +41,8 @@ These are the ones that neither SPEC.md nor README.md gives.
   have the same name, every weight is called by its path.
 
 ### Reading a UFO
-- A refusal has exit code 1, and reports one fault. A folder's zips and each UFO's version come first, in
-  order of name, and faults in groups, kerning and glyphs come after those.
+- A refusal has exit code 1, and reports one fault. A folder's zips, and faults in a metainfo.plist or a
+  fontinfo.plist, come first, in order of name. Faults in groups, kerning and glyphs come after those.
 - These are refused with the file and the line: a letter in two groups for one side, a group on the wrong
   side of a rule, a key that's given twice, a letter or group with a blank name, a glyph's Unicode value
   that's missing its digits or isn't a character, and a UFO that isn't version 3.
@@ -53,7 +53,8 @@ These are the ones that neither SPEC.md nor README.md gives.
   kerning.plist, or a glyphs folder with its contents.plist and each glyph that's listed there, is refused
   if it's there and can't be read, or is a link to one that's gone.
 - A fraction in an `<integer>` is read as written.
-- Each weight has its own groups, with one set for first letters and one for second letters.
+- Each weight has its own groups, with one set for first letters and one for second letters. A rule may name
+  one that groups.plist doesn't define.
 - The family's letters are all that any weight draws, groups or kerns, and a weight's rules apply to a letter
   whether or not it draws it. So a deleted letter that's left in a group has pairs, and can keep an
   exception from being called redundant.
@@ -91,7 +92,7 @@ These are the ones that neither SPEC.md nor README.md gives.
   by its own values, even if groups differ as well.
 
 ### The screen
-- An opened pair says when a letter and a group has beaten a group and a letter.
+- An opened pair says if its spacing was decided by a letter and a group beating a group and a letter.
 - Esc from a pair to a list or to an opened cause keeps the weight that's chosen.
 - In a table, a weight's name gets up to a third of the screen. A longer one is shown by the weight's number
   and the end of the name, as in `#2…SemiCondensed ExtraBold`.

@@ -62,9 +62,9 @@ pairs for which it wins. Press `q` to quit.
 
 In a list of pairs, `*` marks a spacing that an exception supplies, and `·` means that there's no rule.
 
-A word uses the first letter that has each character's Unicode value. If some weight gives that value
-only to other letters, it wouldn't set the pairs that are shown, so the word says "Weights differ on the
-letter for ‘Я’".
+A word uses the first letter that has each character's Unicode value, in any weight. If some weight gives
+that value only to other letters, it wouldn't set the pairs that are shown, so the word says "Weights differ
+on the letter for ‘Я’".
 
 ## Redundant exceptions
 The *full list* has a row for each weight in which an exception changes nothing, though another weight may
